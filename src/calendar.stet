@@ -1,0 +1,91 @@
+// Days, weeks and working days.
+
+import time
+
+// A count of days from 1970-01-01. It's a plain Int, since a due date may lie past the last Date.
+pub type Day = Int
+
+pub table Weekday {
+  monday
+  tuesday
+  wednesday
+  thursday
+  friday
+  saturday
+  sunday
+}
+
+// Returns 0 for a Monday, up to 6 for a Sunday. Day 0 was a Thursday.
+fn days_since_monday(day: Day) -> Int { (day + 3).floor_mod(7) }
+
+pub fn show_day(day: Day) -> Text {
+  number = time.DayNumber.of(day) else return "after 9999-12-31"
+  "{time.Date.from_day_number(number)}"
+}
+
+// A week that runs from Monday to Sunday.
+pub data Week { monday: Day }
+
+// Reads an ISO 8601 week such as 2027-W02, or any date in the week.
+pub fn Week.parse(text: Str) -> Week? {
+  if time.Date.parse(text) is some(date) { return Week.around(date.day_number()) }
+
+  (year_digits, some(week_digits)) = text.cut_text("-W") else return none
+  if year_digits.size != 4 or week_digits.size != 2 { return none }
+  year = Int(try year_digits.parse_digits(10))
+  number = Int(try week_digits.parse_digits(10))
+
+  // January 4 is always in a year's first week, and December 28 in its last.
+  first = Week.around((try time.Date.of(year, 1, 4)).day_number())
+  monday = first.monday + 7 * (number - 1)
+  if number < 1 or monday > (try time.Date.of(year, 12, 28)).day_number() { return none }
+  Week { monday }
+}
+
+fn Week.around(day: Day) -> Week { Week { monday: day - days_since_monday(day) } }
+
+// The days on which the manufacturer takes deliveries.
+pub data Calendar {
+  weekdays: [Bool; 7] = [true, true, true, true, true, false, false],  // Monday comes first.
+  exceptions: Map<Day, Bool> = Map(),  // Holidays are false, and extra working days are true.
+} where weekdays.has(true)
+
+pub fn Calendar.is_working(self, day: Day) -> Bool {
+  @exceptions.get(day) else @weekdays[days_since_monday(day)]
+}
+
+pub fn Calendar.first_working_day(self, from: Day) -> Day {
+  claim result >= from and @is_working(result)
+  claim every day in from..result { not @is_working(day) }
+
+  var day = from
+  while not @is_working(day) {
+    invariant day >= from and every earlier in from..day { not @is_working(earlier) }
+
+    day += 1
+  }
+
+  day
+}
+
+// Returns the day on which a promise for this week is assumed to arrive, which is its last working
+// day. A week with no working day delivers on the first one after it.
+pub fn Calendar.arrival(self, week: Week) -> Day {
+  claim result >= week.monday and @is_working(result)
+
+  // It's never early: the week has no working day left after it.
+  claim every day in week.monday..week.monday + 7 {
+    if @is_working(day) { day <= result }
+  }
+
+  // It only leaves the week when there's no working day before it.
+  claim if result >= week.monday + 7 {
+    every day in week.monday..result { not @is_working(day) }
+  }
+
+  for day in reverse week.monday..week.monday + 7 {
+    if @is_working(day) { return day }
+  }
+
+  @first_working_day(week.monday + 7)
+}
