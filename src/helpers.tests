@@ -2,7 +2,17 @@
 
 import time
 import ./calendar { Day }
+import ./reconcile { Booking, Shipment }
 
 pub fn on(date: Str) -> Day {
   (time.Date.parse(date) else panic("not a date")).day_number()
+}
+
+// A shipment that takes three days to arrive. With no number, it's a correction.
+pub fn sent(number: Text?, day: Day, quantity: Int) -> Shipment {
+  Shipment { booking: booked(number, day, quantity), due: day + 3 }
+}
+
+pub fn booked(number: Text?, day: Day, quantity: Int) -> Booking {
+  Booking { number, day, quantity }
 }

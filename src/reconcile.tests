@@ -1,0 +1,59 @@
+import ./helpers { booked, sent }
+
+const today = 20
+
+// Gives the last agreed shipment and its total, and then each difference.
+fn outline(shipments: [Shipment], receipts: [Booking]) -> Text {
+  books = reconcile(shipments, receipts, today)
+  var parts = [
+    books.agreement.map(last => "{last.shipment.number else "-"} at {last.total}") else "none",
+  ].list()
+  for each in books.differences {
+    parts.push("{each.number else "-"} {each.status(today).name} {each.gap()}")
+  }
+
+  parts.join(", ")
+}
+
+expect outline([], []) == "none"
+
+test "a shipment is in transit through its due date, and overdue after it" {
+  shipments = [sent("A", 1, 100), sent("B", 16, 50), sent("C", 17, 70)]
+  expect outline(shipments, [booked("A", 4, 100)]) == "A at 100, B overdue 50, C in_transit 70"
+}
+
+test "after a miscount, shipments that match don't bring the totals back together" {
+  shipments = [sent("A", 1, 100), sent("B", 2, 100), sent("C", 3, 100)]
+  receipts = [booked("A", 4, 100), booked("B", 5, 90), booked("C", 6, 100)]
+  expect outline(shipments, receipts) == "A at 100, B counted_short 10"
+}
+
+test "a correction settles a miscount at the next shipment" {
+  shipments = [sent("A", 1, 100), sent(none, 5, -10), sent("B", 6, 100)]
+  expect outline(shipments[..2], [booked("A", 4, 90)])
+    == "none, A counted_short 10, - supplier_correction -10"
+  expect outline(shipments, [booked("A", 4, 90), booked("B", 9, 100)]) == "B at 190"
+}
+
+test "trucks may overtake each other, and a shipment may be received in parts" {
+  receipts = [booked("B", 4, 30), booked("A", 5, 100), booked("B", 6, 20)]
+  expect outline([sent("A", 1, 100), sent("B", 2, 50)], receipts) == "B at 150"
+}
+
+test "a receipt that's booked again is told from an overcount" {
+  receipts = [booked("A", 4, 100), booked("A", 4, 100), booked("B", 5, 55)]
+  expect outline([sent("A", 1, 100), sent("B", 2, 50)], receipts)
+    == "none, A booked_again -100, B counted_over -5"
+}
+
+test "the manufacturer's own lines only spoil the agreements after them" {
+  receipts = [booked("A", 4, 100), booked("X", 4, 7), booked(none, 4, -2), booked("B", 5, 50)]
+  expect outline([sent("A", 1, 100), sent("B", 2, 50)], receipts)
+    == "A at 100, X unknown_receipt -7, - manufacturer_correction 2"
+}
+
+test "totals that match by chance don't swallow a shipment in transit" {
+  shipments = [sent("A", 1, 100), sent("B", 17, 100), sent("C", 17, 50)]
+  receipts = [booked("A", 4, 100), booked("A", 5, 100), booked("C", 19, 50)]
+  expect outline(shipments, receipts) == "none, A booked_again -100, B in_transit 100"
+}
