@@ -55,10 +55,62 @@ pub data Reconciliation {
   differences: List<Delivery>,  // Everything after the agreement that the books differ on.
 }
 
+spec fn has_distinct_numbers(shipments: [Shipment]) -> Bool {
+  every i in 0..shipments.size {
+    every j in 0..i {
+      shipments[i].booking.number is none
+        or shipments[i].booking.number != shipments[j].booking.number
+    }
+  }
+}
+
+spec fn is_on_its_way(shipment: Shipment, receipts: [Booking], today: Day) -> Bool {
+  shipment.booking.number is not none
+    and shipment.due >= today
+    and every receipt in receipts { receipt.number != shipment.booking.number }
+}
+
+spec fn on_its_way(shipments: [Shipment], receipts: [Booking], today: Day) -> Int {
+  shipments.sum(each => if is_on_its_way(each, receipts, today) {
+    each.booking.quantity
+  } else {
+    0
+  })
+}
+
+pub spec fn in_transit(deliveries: [Delivery], today: Day) -> Int {
+  deliveries.sum(each => if each.status(today) is :in_transit { each.shipped } else { 0 })
+}
+
 // Both books are in the order that they were written, and no two shipments have the same number.
 pub fn reconcile(shipments: [Shipment], receipts: [Booking], today: Day) -> Reconciliation {
-  deliveries = pair_up(shipments, receipts).sorted_by(delivery => delivery.place)
+  claim result.shipped == shipments.sum(shipment => shipment.booking.quantity)
+  claim result.received == receipts.sum(receipt => receipt.quantity)
+
+  // The differences explain the whole gap.
+  claim result.differences.sum(each => each.shipped - each.received)
+    == result.shipped - result.received
+
+  // What's in transit is each shipment that's on its way, once, and nothing else.
+  claim if has_distinct_numbers(shipments) {
+    in_transit(result.differences, today) == on_its_way(shipments, receipts, today)
+  }
+
+  var deliveries = pair_up(shipments, receipts)
+  spec paired = deliveries
+  prove if has_distinct_numbers(shipments) {
+    in_transit(paired, today) == on_its_way(shipments, receipts, today)
+  } by {
+    same_goods_in_transit(paired[..shipments.size], shipments, receipts, today)
+    prove in_transit(paired[shipments.size..], today) == 0
+  }
+
+  deliveries.sort_by(delivery => delivery.place)
   settled = count_settled(deliveries, today)
+  prove in_transit(deliveries, today) == in_transit(paired, today)
+  prove in_transit(deliveries[..settled], today) == 0
+  prove in_transit(deliveries[settled..], today) == in_transit(deliveries, today)
+
   total = deliveries[..settled].sum(delivery => delivery.shipped)
   Reconciliation {
     shipped: shipments.sum(shipment => shipment.booking.quantity),
@@ -72,18 +124,76 @@ pub fn reconcile(shipments: [Shipment], receipts: [Booking], today: Day) -> Reco
   }
 }
 
+spec fn stands_for(delivery: Delivery, shipment: Shipment) -> Bool {
+  delivery.number == shipment.booking.number
+    and delivery.due == shipment.due
+    and delivery.shipped == shipment.booking.quantity
+    and delivery.receipt_count >= 0
+}
+
+spec fn knows_receipts(delivery: Delivery, receipts: [Booking]) -> Bool {
+  delivery.number is none
+    or (delivery.receipt_count == 0)
+      == every receipt in receipts { receipt.number != delivery.number }
+}
+
+proof fn same_goods_in_transit(
+  deliveries: [Delivery],
+  shipments: [Shipment],
+  receipts: [Booking],
+  today: Day,
+) {
+  require deliveries.size == shipments.size
+  require every i in 0..shipments.size {
+    stands_for(deliveries[i], shipments[i]) and knows_receipts(deliveries[i], receipts)
+  }
+
+  claim in_transit(deliveries, today) == on_its_way(shipments, receipts, today)
+
+  last = shipments.size - 1
+  if last >= 0 {
+    same_goods_in_transit(deliveries[..last], shipments[..last], receipts, today)
+  }
+}
+
 // Adds each receipt to the shipment with its number, so it doesn't matter if one truck overtakes
 // another. A line that matches none is placed after the latest shipment that had arrived by then.
 fn pair_up(shipments: [Shipment], receipts: [Booking]) -> List<Delivery> {
+  claim result.sum(each => each.shipped - each.received)
+    == shipments.sum(shipment => shipment.booking.quantity) - receipts.sum(each => each.quantity)
+  claim result.size >= shipments.size
+  claim every i in shipments.size..result.size { result[i].due is none }
+  claim every i in 0..shipments.size { stands_for(result[i], shipments[i]) }
+  claim if has_distinct_numbers(shipments) {
+    every i in 0..shipments.size { knows_receipts(result[i], receipts) }
+  }
+
   var deliveries = List<Delivery>(), places = Map<Text, Size>()
   for place, shipment in shipments {
+    invariant deliveries.size == place
+    invariant every i in 0..place {
+      stands_for(deliveries[i], shipments[i]) and deliveries[i].receipt_count == 0
+    }
+
+    invariant every key, i in places { i < place and shipments[i].booking.number == key }
+    invariant every i in 0..place {
+      if shipments[i].booking.number is some(key) { places.has(key) }
+    }
+
     Booking { number, day, quantity } = shipment.booking
     deliveries.push(Delivery { number, day, due: shipment.due, shipped: quantity, place })
     if number is some(known) { places[known] = place }
   }
 
   var latest = -1
-  for receipt in receipts {
+  for at, receipt in receipts {
+    invariant deliveries.size >= shipments.size
+    invariant every i in shipments.size..deliveries.size { deliveries[i].due is none }
+    invariant every i in 0..shipments.size { stands_for(deliveries[i], shipments[i]) }
+    invariant if has_distinct_numbers(shipments) {
+      every i in 0..shipments.size { knows_receipts(deliveries[i], receipts[..at]) }
+    }
+
     if receipt.number is some(number) and places.get(number) is some(place) {
       deliveries[place].received += receipt.quantity
       deliveries[place].receipt_count += 1
@@ -104,6 +214,10 @@ fn pair_up(shipments: [Shipment], receipts: [Booking]) -> List<Delivery> {
 
 // Returns how many deliveries there are up to and including the last one on which the sides agreed.
 fn count_settled(deliveries: [Delivery], today: Day) -> Size {
+  claim result <= deliveries.size
+  claim deliveries[..result].sum(each => each.shipped - each.received) == 0
+  claim every each in deliveries[..result] { each.status(today) != :in_transit }
+
   var settled = 0, gap: Quantity = 0
   for at, delivery in deliveries {
     status = delivery.status(today)
