@@ -3,6 +3,7 @@
 import time
 import ./calendar { Day }
 import ./reconcile { Booking, Shipment }
+import ./schedule { Point, Schedule }
 
 pub fn on(date: Str) -> Day {
   (time.Date.parse(date) else panic("not a date")).day_number()
@@ -15,4 +16,8 @@ pub fn sent(number: Text?, day: Day, quantity: Int) -> Shipment {
 
 pub fn booked(number: Text?, day: Day, quantity: Int) -> Booking {
   Booking { number, day, quantity }
+}
+
+pub fn totals(points: [(Day, Int)]) -> Schedule {
+  Schedule { points: points.map(((day, total)) => Point { day, total }) }
 }

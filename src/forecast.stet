@@ -1,0 +1,134 @@
+// Works out what the manufacturer will have by each day, and when that first falls short.
+
+import ./calendar { Day }
+import ./reconcile { Reconciliation }
+import ./schedule { Quantity, Schedule }
+
+pub data Arrival { day: Day, quantity: Quantity } where quantity >= 0
+
+pub data Supply {
+  // What has arrived. Where the books disagree, these are the lower count and the higher one.
+  surely_arrived: Quantity,
+  maybe_arrived: Quantity,
+  in_transit: List<Arrival>,
+  shipped: Quantity,
+  open_promises: Schedule,  // Those whose day hasn't passed.
+}
+
+// `promises` is dated by the day on which each is assumed to arrive.
+pub fn Supply.new(books: Reconciliation, promises: Schedule, today: Day) -> Supply {
+  // Each shipment in transit is counted, and none of it is also counted as having arrived.
+  claim result.in_transit.sum(each => each.quantity)
+    == reconcile.in_transit(books.differences, today)
+  claim result.surely_arrived + result.in_transit.sum(each => each.quantity) <= books.shipped
+
+  // We never count on more than the supplier has shipped, or has promised by that day. If a
+  // shipment were counted both in transit and as a promise, we would.
+  claim every day: Day {
+    result.surely_arrived + coming(result, day) <= max(books.shipped, promises.total_by(day))
+  }
+
+  claim result.shipped == books.shipped
+  claim result.surely_arrived <= result.maybe_arrived
+  claim every point in result.open_promises.points {
+    promises.points.has(point) and point.day >= today
+  }
+
+  moving = books.differences.filter(each => each.status(today) is :in_transit)
+  in_transit = moving.sum(each => each.shipped)
+
+  // A receipt with an unknown number may be a shipment in transit that was booked under a wrong
+  // one, so it mustn't count as well as that shipment.
+  first_left = moving.map(each => each.day).min()
+  suspect = books.differences.sum(each => {
+    is_suspect =
+      each.status(today) is :unknown_receipt and first_left is some(day) and each.day >= day
+    if is_suspect { each.received } else { 0 }
+  })
+
+  by_manufacturer = books.received - min(suspect, in_transit)
+  by_supplier = books.shipped - in_transit
+  Supply {
+    surely_arrived: min(by_manufacturer, by_supplier),
+    maybe_arrived: max(by_manufacturer, by_supplier),
+    in_transit: moving.map(each => Arrival {
+      day: each.due else panic("a shipment in transit has a due date"),
+      quantity: each.shipped,
+    }),
+    shipped: books.shipped,
+    // A promise that was missed only comes with the next one, whose running total includes it.
+    open_promises: Schedule { points: promises.points.filter(point => point.day >= today) },
+  }
+}
+
+pub fn Supply.in_transit_by(self, day: Day) -> Quantity {
+  @in_transit.sum(arrival => if arrival.day <= day { arrival.quantity } else { 0 })
+}
+
+// A promise is a running total, so it includes all that has been shipped, arrived or not.
+pub fn Supply.still_promised_by(self, day: Day) -> Quantity {
+  max(@open_promises.total_by(day) - @shipped, 0)
+}
+
+// Returns what will arrive from today to the end of `day`.
+pub fn Supply.coming_by(self, day: Day) -> Quantity {
+  claim result == coming(self, day)
+
+  @in_transit_by(day) + @still_promised_by(day)
+}
+
+spec fn coming(supply: Supply, day: Day) -> Int {
+  supply.in_transit.sum(arrival => if arrival.day <= day { arrival.quantity } else { 0 })
+    + max(supply.open_promises.total_by(day) - supply.shipped, 0)
+}
+
+proof fn supply_never_falls(supply: Supply, earlier: Day, later: Day) {
+  claim if earlier <= later { coming(supply, earlier) <= coming(supply, later) }
+}
+
+pub data Shortage { day: Day, quantity: Quantity }
+
+// Returns the first day, from today on, by whose end more is required than will have arrived.
+pub fn first_shortage(
+  demand: Schedule,
+  arrived: Quantity,
+  supply: Supply,
+  today: Day,
+) -> Shortage? {
+  claim if result is some(first) {
+    first.day >= today
+      and first.quantity > 0
+      and first.quantity == demand.total_by(first.day) - arrived - coming(supply, first.day)
+  }
+
+  // No earlier day is short, and with no result, no day ever is.
+  claim every day: Day {
+    if day >= today and (result is none or result is some(first) and day < first.day) {
+      demand.total_by(day) <= arrived + coming(supply, day)
+    }
+  }
+
+  missing_today = demand.total_by(today) - arrived - supply.coming_by(today)
+  if missing_today > 0 { return Shortage { day: today, quantity: missing_today } }
+
+  // Supply never falls, so a shortage can only begin on a day when demand rises.
+  prove every earlier: Day {
+    every later: Day {
+      if earlier <= later { coming(supply, earlier) <= coming(supply, later) }
+    }
+  } by {
+    supply_never_falls(supply, earlier, later)
+  }
+
+  for at, point in demand.points {
+    invariant every passed in demand.points[..at] {
+      passed.total <= arrived + coming(supply, max(passed.day, today))
+    }
+
+    if point.day <= today { continue }
+    missing = demand.total_by(point.day) - arrived - supply.coming_by(point.day)
+    if missing > 0 { return Shortage { day: point.day, quantity: missing } }
+  }
+
+  none
+}
