@@ -1,0 +1,42 @@
+import ./helpers { totals }
+
+fn release(issued: Day, points: [(Day, Int)]) -> Release {
+  Release { issued, schedule: totals(points) }
+}
+
+fn first_release() -> Release { release(1, [(5, 100), (12, 200), (15, 300), (16, 400)]) }
+
+// Gives the day and quantity of each change after the first release, with a period of 5 days.
+fn changes(later: [Release], today: Day = 10) -> List<(Day, Quantity)> {
+  Demand([first_release()] + later, 5, today).changes.map(change => (change.day, change.quantity))
+}
+
+test "the first release changes nothing" { expect changes([]).is_empty() }
+
+test "leaving out the days that have passed isn't a change, and doesn't clear the backlog" {
+  next = release(10, [(12, 200), (15, 300), (16, 400)])
+  expect changes([next]).is_empty()
+  expect Demand([first_release(), next], 5, 10).schedule.total_by(10) == 100
+}
+
+test "the period includes its last day, and no more" {
+  expect changes([release(10, [(12, 200), (15, 310), (16, 999)])]) == [(15, 10)]
+}
+
+test "demand that's moved shows on both days, even if the first is no longer listed" {
+  expect changes([release(10, [(14, 200), (15, 300)])]) == [(12, -100), (14, 100)]
+}
+
+test "a canceled backlog is a change on the day of issue" {
+  expect changes([release(10, [(12, 60), (15, 160)])]) == [(10, -40), (12, -100)]
+}
+
+test "issuing a schedule again doesn't hide a change, until its period is over" {
+  later = [
+    release(10, [(12, 250), (15, 350), (16, 450)]),
+    release(11, [(12, 250), (15, 350), (16, 450)]),
+  ]
+  expect changes(later, today: 15) == [(12, 50)]
+  expect changes(later, today: 16).is_empty()
+  expect changes(later[..1], today: 16) == [(12, 50)]
+}
