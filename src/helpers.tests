@@ -4,6 +4,7 @@ import time
 import ./calendar { Day }
 import ./reconcile { Booking, Shipment }
 import ./schedule { Point, Schedule }
+import ./sheets { Sheet, Sheets }
 
 pub fn on(date: Str) -> Day {
   (time.Date.parse(date) else panic("not a date")).day_number()
@@ -20,4 +21,27 @@ pub fn booked(number: Text?, day: Day, quantity: Int) -> Booking {
 
 pub fn totals(points: [(Day, Int)]) -> Schedule {
   Schedule { points: points.map(((day, total)) => Point { day, total }) }
+}
+
+// The files for one part, P, which takes 3 days to arrive and has a no-change period of 7.
+pub data Rows {
+  parts: Text = "P,2026-01-01,3,7",
+  shipments: Text = "",
+  receipts: Text = "",
+  demand: Text = "",
+  promises: Text = "",
+  resets: Text = "",
+  calendar: Text = "",
+}
+
+pub fn Rows.sheets(self) -> Sheets {
+  var texts = Map<Sheet, Text>()
+  texts[:parts] = "part,since,transit_days,no_change_days\n{@parts}"
+  texts[:shipments] = "part,shipment,date,total,due\n{@shipments}"
+  texts[:receipts] = "part,shipment,date,total\n{@receipts}"
+  texts[:demand] = "part,issued,date,total,counted_on\n{@demand}"
+  texts[:promises] = "part,issued,week,total,counted_on\n{@promises}"
+  texts[:resets] = "side,date,part,amount,schedule_amount\n{@resets}"
+  texts[:calendar] = "day,working\n{@calendar}"
+  Sheets { texts }
 }

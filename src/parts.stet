@@ -1,0 +1,303 @@
+// Checks the rows of the files, and turns them into each part's history, with the resets undone.
+
+import time
+import ./calendar { Calendar, Day, Week, Weekday, show_day }
+import ./demand { Release }
+import ./reconcile { Booking, Shipment }
+import ./resets { Count, Reset }
+import ./schedule { Point, Quantity, Schedule }
+import ./sheets {
+  BadInput, CalendarCells, DemandCells, PartCells, PromiseCells, ReceiptCells, ResetCells, Row,
+  Sheets, ShipmentCells, Side, Source,
+}
+
+// All that's known of one part today. Every total counts from `since`.
+pub data Part {
+  name: Text,
+  since: Day,
+  transit_days: u16,
+  no_change_days: u16,
+  shipments: List<Shipment>,
+  receipts: List<Booking>,
+  releases: List<Release>,
+  promises: Schedule,  // The supplier's latest release, by the day that each is assumed to arrive.
+  later_rows: Int,     // How many rows were left out for being dated or issued after today.
+}
+
+// A shipment, a receipt or a correction, as its side wrote it.
+type BookRow { source: Source, number: Text?, day: Day, total: Int, due: Day? = none }
+
+// A line of a schedule, as its side wrote it. For a promise, `day` is its week's Monday.
+type ScheduleRow { source: Source, issued: Day, day: Day, total: Int, counted_on: Day }
+
+// What one side wrote about one part.
+type SideRows {
+  book: List<BookRow> = [],
+  schedule: List<ScheduleRow> = [],
+  resets: Map<Day, Reset> = Map(),
+}
+
+type PartRows {
+  terms: PartCells,
+  manufacturer: SideRows = SideRows {},
+  supplier: SideRows = SideRows {},
+}
+
+type Catalog { parts: Map<Text, PartRows> = Map() }
+
+pub fn load(sheets: Sheets, today: Day) -> List<Part> {
+  calendar = read_calendar(sheets)
+  var catalog = Catalog {}
+  catalog.add_parts(sheets)
+  catalog.add_books(sheets)
+  catalog.add_schedules(sheets)
+  catalog.add_resets(sheets)
+
+  var parts = List<Part>()
+  for _, edit rows in catalog.parts { parts.push(build_part(edit rows, calendar, today)) }
+  parts
+}
+
+fn read_calendar(sheets: Sheets) -> Calendar {
+  var weekdays = Calendar {}.weekdays, exceptions = Map<Day, Bool>(), seen = Set<Text>()
+  for Row { source, cells } in sheets.rows<CalendarCells>(:calendar) {
+    name = cells.day.lower_ascii()
+    if seen.has(name) { fail source.problem("{cells.day} is listed twice") }
+    seen.add(name)
+
+    if Weekday.from_name(name) is some(weekday) {
+      weekdays[Int(weekday)] = cells.working is :yes
+    } else {
+      date = time.Date.parse(name)
+        else fail source.problem("day: must be a date, or a weekday such as saturday")
+      exceptions[date.day_number()] = cells.working is :yes
+    }
+  }
+
+  if not weekdays.has(true) {
+    fail Source { sheet: :calendar, line: 1 }.problem("no day of the week is a working day")
+  }
+
+  Calendar { weekdays, exceptions }
+}
+
+fn Catalog.find(self, name: Str, source: Source) -> edit PartRows fails BadInput {
+  @parts.get(name) else fail source.problem("the part \"{name}\" isn't in parts.csv")
+}
+
+fn Catalog.add_parts(edit self, sheets: Sheets) {
+  for Row { source, cells } in sheets.rows<PartCells>(:parts) {
+    if cells.part.is_empty() { fail source.problem("part: is empty") }
+    if @parts.has(cells.part) {
+      fail source.problem("the part \"{cells.part}\" is listed twice")
+    }
+
+    @parts[cells.part] = PartRows { terms: cells }
+  }
+}
+
+fn Catalog.add_books(edit self, sheets: Sheets) {
+  for Row { source, cells } in sheets.rows<ShipmentCells>(:shipments) {
+    edit rows = @find(cells.part, source)
+    day = rows.day_in_count(cells.date, source)
+    due = cells.due.map(date => Int(date.day_number()))
+    if due is some(arrival) and arrival < day {
+      fail source.problem("it's due before it was shipped")
+    }
+
+    rows.supplier.book.push(BookRow {
+      source,
+      number: cells.shipment,
+      day,
+      total: cells.total,
+      due,
+    })
+  }
+
+  for Row { source, cells } in sheets.rows<ReceiptCells>(:receipts) {
+    edit rows = @find(cells.part, source)
+    day = rows.day_in_count(cells.date, source)
+    rows.manufacturer.book.push(BookRow { source, number: cells.shipment, day, total: cells.total })
+  }
+}
+
+fn PartRows.day_in_count(self, date: time.Date, source: Source) -> Day {
+  if date < @terms.since {
+    fail source.problem("{date} is before the agreed date, {@terms.since}")
+  }
+
+  date.day_number()
+}
+
+fn Catalog.add_schedules(edit self, sheets: Sheets) {
+  for Row { source, cells } in sheets.rows<DemandCells>(:demand) {
+    edit rows = @find(cells.part, source)
+    rows.manufacturer.schedule.push(ScheduleRow {
+      source,
+      issued: cells.issued.day_number(),
+      day: cells.date.day_number(),
+      total: cells.total,
+      counted_on: (cells.counted_on else cells.issued).day_number(),
+    })
+  }
+
+  for Row { source, cells } in sheets.rows<PromiseCells>(:promises) {
+    week = Week.parse(cells.week)
+      else fail source.problem("week: must be a week such as 2027-W02, or a date in it")
+    edit rows = @find(cells.part, source)
+    rows.supplier.schedule.push(ScheduleRow {
+      source,
+      issued: cells.issued.day_number(),
+      day: week.monday,
+      total: cells.total,
+      counted_on: (cells.counted_on else cells.issued).day_number(),
+    })
+  }
+}
+
+// A row with no part is for every part, unless one has a row of its own for that side and day.
+fn Catalog.add_resets(edit self, sheets: Sheets) {
+  var seen = Set<(Side, Day, Text?)>()
+  for Row { source, cells } in sheets.rows<ResetCells>(:resets) {
+    day: Day = cells.date.day_number()
+    if seen.has((cells.side, day, cells.part)) { fail source.problem("this reset is listed twice") }
+    seen.add((cells.side, day, cells.part))
+
+    reset = Reset { day, amount: cells.amount, schedule_amount: cells.schedule_amount }
+    if cells.part is some(name) {
+      edit rows = @find(name, source)
+      rows.side(cells.side).resets[rows.day_in_count(cells.date, source)] = reset
+    } else if cells.amount is none and cells.schedule_amount is none {
+      for _, edit rows in @parts { _ = rows.side(cells.side).resets.get_or_insert(day, reset) }
+    } else {
+      fail source.problem("a reset with an amount has to name its part")
+    }
+  }
+}
+
+fn PartRows.side(self, side: Side) -> edit SideRows {
+  match side {
+    :manufacturer => @manufacturer
+    :supplier => @supplier
+  }
+}
+
+fn build_part(edit rows: PartRows, calendar: Calendar, today: Day) -> Part {
+  later_rows = rows.manufacturer.keep_until(today) + rows.supplier.keep_until(today)
+  PartRows { terms, manufacturer, supplier } = rows
+  check_numbers(supplier.book)
+
+  var shipments = List<Shipment>()
+  for at, booking in supplier.bookings() {
+    due = supplier.book[at].due else calendar.first_working_day(booking.day + terms.transit_days)
+    shipments.push(Shipment { booking, due })
+  }
+
+  weekly = supplier.releases(today).last()?.schedule.points else []
+  Part {
+    name: terms.part,
+    since: terms.since.day_number(),
+    transit_days: terms.transit_days,
+    no_change_days: terms.no_change_days,
+    shipments,
+    receipts: manufacturer.bookings(),
+    releases: manufacturer.releases(today),
+    promises: Schedule {
+      points: weekly.map(week => Point {
+        ..week,
+        day: calendar.arrival(Week { monday: week.day }),
+      }),
+    },
+    later_rows,
+  }
+}
+
+// Puts the rows in order, drops those from after today, and returns how many it dropped.
+fn SideRows.keep_until(edit self, today: Day) -> Int {
+  size = @book.size + @schedule.size
+  @book.retain(row => row.day <= today)
+  @book.sort_by(row => row.day)
+  @schedule.retain(row => row.issued <= today)
+  @schedule.sort_by(row => (row.issued, row.day))
+  size - @book.size - @schedule.size
+}
+
+// A shipment that was listed twice would be in transit twice.
+fn check_numbers(shipments: [BookRow]) {
+  var lines = Map<Text, Int>()
+  for row in shipments {
+    number = row.number else continue
+    if lines.get(number) is some(line) {
+      fail row.source.problem("the shipment \"{number}\" is also on line {line}")
+    }
+
+    lines[number] = row.source.line
+  }
+}
+
+fn SideRows.count(self) -> Count {
+  Count(@resets.values(), @book.map(row => Point { day: row.day, total: row.total }))
+}
+
+// Returns a booking for each row of the book, with the quantity by which its total rose.
+fn SideRows.bookings(self) -> List<Booking> {
+  count = @count()
+  var bookings = List<Booking>(), previous: Quantity = 0
+  for row in @book {
+    total = count.delivered(row.total, row.day)
+    if total < previous and row.number is not none {
+      fail row.source.problem(
+        "the running total falls by {previous - total}; list a year end in resets.csv, or leave the shipment blank for a correction"
+      )
+    }
+
+    bookings.push(Booking { number: row.number, day: row.day, quantity: total - previous })
+    previous = total
+  }
+
+  bookings
+}
+
+fn SideRows.releases(self, today: Day) -> List<Release> {
+  count = @count()
+  var releases = List<Release>()
+  for rows in @schedule.chunks_by(row => row.issued) {
+    var points = List<Point>()
+    for row in rows {
+      @check_count_is_known(row, today)
+      point = Point { day: row.day, total: count.scheduled(row.total, row.counted_on) }
+      check_follows(point, points.last(), row.source)
+      points.push(point)
+    }
+
+    releases.push(Release { issued: rows[0].issued, schedule: Schedule { points } })
+  }
+
+  releases
+}
+
+// Until a year has ended, the books can't say what its reset will take off.
+fn SideRows.check_count_is_known(self, row: ScheduleRow, today: Day) {
+  for day, reset in @resets {
+    if today <= day < row.counted_on and reset.amount is none and reset.schedule_amount is none {
+      fail row.source.problem("the coming reset on {show_day(day)} needs an amount in resets.csv")
+    }
+  }
+}
+
+fn check_follows(point: Point, previous: Point?, source: Source) {
+  if point.total < 0 {
+    fail source.problem("the running total is below 0; is a reset missing from resets.csv?")
+  }
+
+  before = previous else return
+  if point.day == before.day {
+    fail source.problem("this release already has a total for that day or week")
+  }
+
+  if point.total < before.total {
+    fail source.problem(
+      "the running total falls by {before.total - point.total}; if it restarts here, list the reset in resets.csv and fill in counted_on"
+    )
+  }
+}

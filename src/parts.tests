@@ -1,0 +1,93 @@
+import ./helpers { Rows, on, totals }
+
+fn part(rows: Rows) -> Part { load(rows.sheets(), on("2027-01-08"))[0] }
+
+fn refusal(rows: Rows) -> Text {
+  _ = part(rows) catch e { return "{e.source.sheet.name} {e.source.line}: {e.message}" }
+  "accepted"
+}
+
+test "each side's totals run on through its own year end" {
+  loaded = part(Rows {
+    shipments: "P,B,2026-10-05,50,\nP,A,2026-09-01,100,",
+    receipts: "P,A,2026-09-04,100\nP,B,2026-10-08,150",
+    demand: "P,2026-12-30,2027-01-12,200,\nP,2027-01-04,2027-01-12,50,",
+    promises: "P,2027-01-04,2027-W02,100,",
+    resets: "supplier,2026-09-30,,,\nmanufacturer,2026-12-31,,,",
+  })
+
+  expect loaded.shipments.map(each => each.booking.quantity) == [100, 50]
+  expect loaded.receipts.map(each => each.quantity) == [100, 50]
+  expect loaded.releases.map(each => each.schedule.points[0].total) == [200, 200]
+  expect loaded.promises == totals([(on("2027-01-15"), 200)])
+}
+
+test "a part's own reset replaces the one for every part" {
+  resets = each(
+    "manufacturer,2026-12-31,,,\nmanufacturer,2026-12-31,P,70,",
+    "manufacturer,2026-12-31,P,70,\nmanufacturer,2026-12-31,,,",
+  )
+
+  loaded = part(Rows { demand: "P,2027-01-04,2027-01-12,5,", resets })
+  expect loaded.releases[0].schedule.points[0].total == 75
+}
+
+test "a release may restart at a coming year end, if the amount is known" {
+  promises = "P,2027-01-04,2027-W04,300,\nP,2027-01-04,2027-W05,40,2027-02-01"
+  expect part(Rows { promises, resets: "supplier,2027-01-31,P,,300" }).promises
+    == totals([(on("2027-01-29"), 300), (on("2027-02-05"), 340)])
+  expect refusal(Rows { promises, resets: "supplier,2027-01-31,,," })
+    == "promises 3: the coming reset on 2027-01-31 needs an amount in resets.csv"
+}
+
+test "a shipment is due on a working day, unless it has a due date of its own" {
+  shipments = "P,A,2027-01-06,1,\nP,B,2027-01-06,2,2027-01-10"
+  expect part(Rows { shipments }).shipments.map(each => show_day(each.due))
+    == ["2027-01-11", "2027-01-10"]
+  expect part(Rows { shipments, calendar: "Saturday,yes" }).shipments[0].due == on("2027-01-09")
+  expect part(Rows { shipments, calendar: "2027-01-11,no" }).shipments[0].due == on("2027-01-12")
+}
+
+test "only the latest promises count, and rows from after today are left out" {
+  loaded = part(Rows {
+    receipts: "P,A,2027-01-08,1\nP,B,2027-01-09,2",
+    promises: "P,2027-01-01,2027-W03,7,\nP,2027-01-08,2027-W02,8,\nP,2027-01-09,2027-W02,9,",
+  })
+
+  expect (loaded.receipts.size, loaded.later_rows) == (1, 2)
+  expect loaded.promises == totals([(on("2027-01-15"), 8)])
+}
+
+test "rows that would lose or double a quantity are refused" {
+  expect refusal(Rows { demand: "Q,2027-01-04,2027-01-12,5," })
+    == `demand 2: the part "Q" isn't in parts.csv`
+  expect refusal(Rows { parts: "P,2026-01-01,3,7\nP,2026-01-01,3,7" })
+    == `parts 3: the part "P" is listed twice`
+  expect refusal(Rows { shipments: "P,A,2027-01-04,5,\nP,A,2027-01-05,10," })
+    == `shipments 3: the shipment "A" is also on line 2`
+  expect refusal(Rows { receipts: "P,A,2026-12-04,50\nP,B,2027-01-05,10" })
+    .starts_with("receipts 3: the running total falls by 40;")
+  expect refusal(Rows { demand: "P,2027-01-04,2027-01-12,5,\nP,2027-01-04,2027-01-13,4," })
+    .starts_with("demand 3: the running total falls by 1;")
+  expect refusal(Rows { demand: "P,2027-01-04,2027-01-12,-5," })
+    .starts_with("demand 2: the running total is below 0;")
+  expect refusal(Rows { promises: "P,2027-01-04,2027-W02,5,\nP,2027-01-04,2027-01-13,6," })
+    == "promises 3: this release already has a total for that day or week"
+  expect refusal(Rows { resets: "supplier,2026-09-30,,,\nsupplier,2026-09-30,,," })
+    == "resets 3: this reset is listed twice"
+  expect refusal(Rows { resets: "supplier,2026-09-30,,5," })
+    == "resets 2: a reset with an amount has to name its part"
+}
+
+test "dates that can't be right are refused" {
+  expect refusal(Rows { receipts: "P,A,2025-12-31,5" })
+    == "receipts 2: 2025-12-31 is before the agreed date, 2026-01-01"
+  expect refusal(Rows { shipments: "P,A,2027-01-04,5,2027-01-03" })
+    == "shipments 2: it's due before it was shipped"
+  expect refusal(Rows { promises: "P,2027-01-04,2027-W53,5," })
+    .starts_with("promises 2: week: must be")
+  expect refusal(Rows { calendar: "someday,no" }).starts_with("calendar 2: day: must be")
+  expect refusal(Rows { calendar: "friday,no\nFriday,yes" }) == "calendar 3: Friday is listed twice"
+  expect refusal(Rows { calendar: "monday,no\ntuesday,no\nwednesday,no\nthursday,no\nfriday,no" })
+    == "calendar 1: no day of the week is a working day"
+}
