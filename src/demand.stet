@@ -1,6 +1,7 @@
 // Follows the manufacturer's releases, and finds what each changed inside the no-change period.
 
 import ./calendar { Day }
+import ./reconcile { Booking }
 import ./schedule { Point, Quantity, Schedule }
 
 // One issue of a side's schedule.
@@ -18,13 +19,21 @@ pub data Demand { schedule: Schedule = Schedule {}, changes: List<Change> = [] }
 
 // `releases` is in order of issue. A change is reported while its release is the latest or its
 // no-change period lasts, so issuing the same schedule again the next day doesn't hide it.
-pub fn Demand.new(releases: [Release], no_change_days: u16, today: Day) -> Demand {
+pub fn Demand.new(
+  releases: [Release],
+  receipts: [Booking],
+  no_change_days: u16,
+  today: Day,
+) -> Demand {
   var demand = Demand {}
   for at, release in releases {
     next = supersede(demand.schedule, release)
     last_day = release.issued + no_change_days
     if at > 0 and (at == releases.size - 1 or last_day >= today) {
-      demand.changes.append(changes_between(demand.schedule, next, release.issued, last_day))
+      opening = assumed_opening(demand.schedule, next, receipts, release.issued)
+      before = with_opening(demand.schedule, opening)
+      after = with_opening(next, opening)
+      demand.changes.append(changes_between(before, after, release.issued, last_day))
     }
 
     demand.schedule = next
@@ -38,8 +47,26 @@ pub fn Demand.new(releases: [Release], no_change_days: u16, today: Day) -> Deman
 fn supersede(standing: Schedule, release: Release) -> Schedule {
   first = release.schedule.points[0]
   day = min(release.issued, first.day - 1)
+  if not standing.has_begun(day) { return release.schedule }
+
   backlog = Point { day, total: min(standing.total_by(day), first.total) }
   Schedule { points: [backlog] + release.schedule.points }
+}
+
+// The first release doesn't say what was due before its first line. Comparing the next one with 0
+// there would report all past deliveries as new demand, so we take what had been received.
+fn assumed_opening(before: Schedule, after: Schedule, receipts: [Booking], issued: Day) -> Point {
+  received = receipts.sum(receipt => if receipt.day <= issued { receipt.quantity } else { 0 })
+  limit = min(before.points[0].total, after.total_by(max(issued, after.points[0].day)))
+  Point { day: issued, total: received.clamp(0, limit) }
+}
+
+fn with_opening(schedule: Schedule, opening: Point) -> Schedule {
+  if schedule.has_begun(opening.day) {
+    schedule
+  } else {
+    Schedule { points: [opening] + schedule.points }
+  }
 }
 
 // A change to what was due before the day of issue shows as a change on that day.

@@ -1,4 +1,4 @@
-import ./helpers { totals }
+import ./helpers { booked, totals }
 
 fn release(issued: Day, points: [(Day, Int)]) -> Release {
   Release { issued, schedule: totals(points) }
@@ -8,7 +8,8 @@ fn first_release() -> Release { release(1, [(5, 100), (12, 200), (15, 300), (16,
 
 // Gives the day and quantity of each change after the first release, with a period of 5 days.
 fn changes(later: [Release], today: Day = 10) -> List<(Day, Quantity)> {
-  Demand([first_release()] + later, 5, today).changes.map(change => (change.day, change.quantity))
+  Demand([first_release()] + later, [], 5, today).changes
+    .map(change => (change.day, change.quantity))
 }
 
 test "the first release changes nothing" { expect changes([]).is_empty() }
@@ -16,7 +17,7 @@ test "the first release changes nothing" { expect changes([]).is_empty() }
 test "leaving out the days that have passed isn't a change, and doesn't clear the backlog" {
   next = release(10, [(12, 200), (15, 300), (16, 400)])
   expect changes([next]).is_empty()
-  expect Demand([first_release(), next], 5, 10).schedule.total_by(10) == 100
+  expect Demand([first_release(), next], [], 5, 10).schedule.total_by(10) == 100
 }
 
 test "the period includes its last day, and no more" {
@@ -39,4 +40,14 @@ test "issuing a schedule again doesn't hide a change, until its period is over" 
   expect changes(later, today: 15) == [(12, 50)]
   expect changes(later, today: 16).is_empty()
   expect changes(later[..1], today: 16) == [(12, 50)]
+}
+
+test "past deliveries aren't new demand, though the first release didn't list them" {
+  first = release(1, [(12, 5100)])
+  receipts = [booked("A", 0, 5000)]
+  same = release(10, [(each(2, 10), each(4950, 5000)), (12, 5100)])
+  expect Demand([first, same], receipts, 5, 10).changes.is_empty()
+
+  pulled_in = Demand([first, release(10, [(11, 5100)])], receipts, 5, 10)
+  expect pulled_in.changes.map(change => (change.day, change.quantity)) == [(11, 100), (12, -100)]
 }

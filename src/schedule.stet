@@ -25,3 +25,8 @@ pub fn Schedule.total_by(self, day: Day) -> Quantity {
   passed = @points.partition_point(point => point.day <= day)
   if passed == 0 { 0 } else { @points[passed - 1].total }
 }
+
+// Returns false before the first line, where a total of 0 only means that nothing is known.
+pub fn Schedule.has_begun(self, day: Day) -> Bool {
+  @points.first() is some(first) and first.day <= day
+}
