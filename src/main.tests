@@ -1,0 +1,62 @@
+// These tests run the real main on a simulated machine.
+import server/scenarios { CommandResult, run_command, write_file }
+
+const example: [(Str, [u8])] = embed "../example/"
+
+// Runs a test's commands on a machine that has the example in the folder "in".
+fn with_example(scene: fn()) {
+  scenarios.run(main, autostart: false, () => {
+    for (name, contents) in example { write_file("in/{name}", contents) }
+    scene()
+  })
+}
+
+fn refused(message: Str) -> CommandResult {
+  CommandResult { exit_code: 2, stderr: "reconcile: {message}\n" }
+}
+
+test "the summary tells a real shortage from a disputed count and from goods in transit"
+    with scenarios {
+  with_example(() => {
+    outcome = run_command("in --as-of 2027-01-08")
+    expect outcome.exit_code == 1
+    expect outcome.stdout.contains("""
+      Part     Status    First short  By  Really short  In transit  Disputed  Changes  Last agreed
+      BRACKET  short     2027-01-14   20  2027-01-19           400        20        1  B-102
+      HINGE    disputed  2027-01-18   30                         0        50        0  H-301
+      CLIP     covered                                        1000         0        0  C-201
+      """)
+  })
+}
+
+test "--part chooses the parts, and a covered one exits with 0" with scenarios {
+  with_example(() => {
+    outcome = run_command("in --as-of 2027-01-08 --part CLIP")
+    expect outcome.exit_code == 0
+    expect outcome.stdout.contains("CLIP") and not outcome.stdout.contains("HINGE")
+    expect run_command("in --as-of 2027-01-08 --part NUT")
+      == refused(`the part "NUT" isn't in parts.csv`)
+  })
+}
+
+test "changed demand alone exits with 1" with scenarios {
+  with_example(() => {
+    write_file(
+      "in/demand.csv",
+      "part,issued,date,total\nCLIP,2027-01-07,2027-01-12,9\nCLIP,2027-01-08,2027-01-12,8",
+    )
+    expect run_command("in --as-of 2027-01-08").exit_code == 1
+  })
+}
+
+test "bad input is refused, with its place and no report" with scenarios {
+  with_example(() => {
+    expect run_command("none --as-of 2027-01-08")
+      == refused("none/parts.csv: no such file or folder")
+    expect run_command("in --as-of 2027-02-30").exit_code == 2
+
+    write_file("in/receipts.csv", "part,shipment,date,total\n\u{1b}NUT,N-1,2027-01-04,5")
+    expect run_command("in --as-of 2027-01-08")
+      == refused("receipts.csv, line 2: the part \"\u{fffd}NUT\" isn't in parts.csv")
+  })
+}
