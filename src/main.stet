@@ -7,8 +7,8 @@ import zone
 import ./assess { assess_all }
 import ./calendar { Day }
 import ./parts
+import ./report
 import ./sheets { Sheet, Sheets }
-import ./tables
 
 // Reconciles a manufacturer's and a supplier's running totals, and says when each part runs short.
 // FOLDER has parts.csv, shipments.csv, receipts.csv, demand.csv and promises.csv, and may have
@@ -70,7 +70,7 @@ fn main() -> u8 {
   }
 
   assessments = assess_all(chosen, today)
-  output = tables.summary(assessments).aligned()
+  output = report.full(assessments, today)
   io.with_stdout(add => add(output)) catch e {
     return io.report(3, "reconcile: the output is incomplete: {e}")
   }

@@ -2,6 +2,7 @@
 import server/scenarios { CommandResult, run_command, write_file }
 
 const example: [(Str, [u8])] = embed "../example/"
+const example_report: [u8] = embed "../test/example.out"
 
 // Runs a test's commands on a machine that has the example in the folder "in".
 fn with_example(scene: fn()) {
@@ -15,17 +16,10 @@ fn refused(message: Str) -> CommandResult {
   CommandResult { exit_code: 2, stderr: "reconcile: {message}\n" }
 }
 
-test "the summary tells a real shortage from a disputed count and from goods in transit"
-    with scenarios {
+test "the example's report tells real shortages from disputes and goods in transit" with scenarios {
   with_example(() => {
-    outcome = run_command("in --as-of 2027-01-08")
-    expect outcome.exit_code == 1
-    expect outcome.stdout.contains("""
-      Part     Status    First short  By  Really short  In transit  Disputed  Changes  Last agreed
-      BRACKET  short     2027-01-14   20  2027-01-19           400        20        1  B-102
-      HINGE    disputed  2027-01-18   30                         0        50        0  H-301
-      CLIP     covered                                        1000         0        0  C-201
-      """)
+    expected = example_report.utf8_lossy()
+    expect run_command("in --as-of 2027-01-08") == CommandResult { exit_code: 1, stdout: expected }
   })
 }
 

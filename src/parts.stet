@@ -19,6 +19,8 @@ pub data Part {
   no_change_days: u16,
   shipments: List<Shipment>,
   receipts: List<Booking>,
+  reset_from_shipped: Quantity,  // What the resets so far have taken off each side's own total.
+  reset_from_received: Quantity,
   releases: List<Release>,
   promises: Schedule,  // The supplier's latest release, by the day that each is assumed to arrive.
   later_rows: Int,     // How many rows were left out for being dated or issued after today.
@@ -201,6 +203,8 @@ fn build_part(edit rows: PartRows, calendar: Calendar, today: Day) -> Part {
     no_change_days: terms.no_change_days,
     shipments,
     receipts: manufacturer.bookings(),
+    reset_from_shipped: supplier.count().delivered(0, today),
+    reset_from_received: manufacturer.count().delivered(0, today),
     releases: manufacturer.releases(today),
     promises: Schedule {
       points: weekly.map(week => Point {

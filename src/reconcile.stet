@@ -55,6 +55,8 @@ pub data Reconciliation {
   differences: List<Delivery>,  // Everything after the agreement that the books differ on.
 }
 
+pub fn Reconciliation.agreed_total(self) -> Quantity { @agreement?.total else 0 }
+
 spec fn has_distinct_numbers(shipments: [Shipment]) -> Bool {
   every i in 0..shipments.size {
     every j in 0..i {

@@ -3,6 +3,7 @@
 import unicode
 import ./assess { Assessment }
 import ./calendar { Day, show_day }
+import ./rebase { rebase }
 import ./schedule { Quantity }
 
 pub data Column { title: Text, is_number: Bool = false }
@@ -45,6 +46,97 @@ pub fn summary(assessments: [Assessment]) -> Table {
       "{each.disputed()}",
       "{each.demand.changes.size}",
       each.books.agreement?.shipment.number else "",
+    ]),
+  }
+}
+
+// Takes each side from the total in its own books to one that can be compared with the other's.
+pub fn totals(assessment: Assessment) -> Table {
+  Assessment { part, books, .. } = assessment
+  sides = [
+    ("Supplier shipped", books.shipped, part.reset_from_shipped),
+    ("Manufacturer received", books.received, part.reset_from_received),
+  ]
+
+  Table {
+    columns: [
+      words("Totals"),
+      numbers("Own count"),
+      numbers("Resets"),
+      numbers("Since {show_day(part.since)}"),
+      numbers("Since last agreed"),
+    ],
+    rows: sides[..].map(((title, total, reset)) => [
+      title,
+      "{total - reset}",
+      "{reset}",
+      "{total}",
+      "{total - books.agreed_total()}",
+    ]),
+  }
+}
+
+pub fn differences(assessment: Assessment) -> Table {
+  Table {
+    columns: [
+      words("Shipment"),
+      words("Date"),
+      numbers("Shipped"),
+      numbers("Received"),
+      numbers("Gap"),
+      words("Reason"),
+      words("Due"),
+    ],
+    rows: assessment.books.differences.map(each => {
+      status = each.status(assessment.today)
+      [
+        each.number else "",
+        show_day(each.day),
+        "{each.shipped}",
+        "{each.received}",
+        "{each.gap()}",
+        status.label,
+        if status is :in_transit | :overdue { day_cell(each.due) } else { "" },
+      ]
+    }),
+  }
+}
+
+pub fn changes(assessment: Assessment) -> Table {
+  base = assessment.books.agreed_total()
+  Table {
+    columns: [
+      words("Issued"),
+      words("Date"),
+      numbers("Change"),
+      numbers("Total was"),
+      numbers("Total is"),
+    ],
+    rows: assessment.demand.changes.map(change => [
+      show_day(change.issued),
+      show_day(change.day),
+      if change.quantity > 0 { "+{change.quantity}" } else { "{change.quantity}" },
+      "{change.total_before - base}",
+      "{change.total_after - base}",
+    ]),
+  }
+}
+
+pub fn schedules(assessment: Assessment) -> Table {
+  Table {
+    columns: [
+      words("Date"),
+      numbers("Required"),
+      numbers("Promised"),
+      numbers("Expected"),
+      numbers("Balance"),
+    ],
+    rows: rebase(assessment).map(line => [
+      show_day(line.day),
+      number_cell(line.required),
+      number_cell(line.promised),
+      "{line.expected}",
+      number_cell(line.required.map(required => line.expected - required)),
     ]),
   }
 }
