@@ -1,7 +1,7 @@
 // Works out what the manufacturer will have by each day, and when that first falls short.
 
 import ./calendar { Day }
-import ./reconcile { Reconciliation }
+import ./reconcile { Delivery, Reconciliation }
 import ./schedule { Quantity, Schedule }
 
 pub data Arrival { day: Day, quantity: Quantity } where quantity >= 0
@@ -10,6 +10,7 @@ pub data Supply {
   // What has arrived. Where the books disagree, these are the lower count and the higher one.
   surely_arrived: Quantity,
   maybe_arrived: Quantity,
+  held_back: Quantity,  // Receipts that neither count includes, as they may be goods in transit.
   in_transit: List<Arrival>,
   shipped: Quantity,
   open_promises: Schedule,  // Those whose day hasn't passed.
@@ -37,20 +38,13 @@ pub fn Supply.new(books: Reconciliation, promises: Schedule, today: Day) -> Supp
   moving = books.differences.filter(each => each.status(today) is :in_transit)
   in_transit = moving.sum(each => each.shipped)
 
-  // A receipt with an unknown number may be a shipment in transit that was booked under a wrong
-  // one, so it mustn't count as well as that shipment.
-  first_left = moving.map(each => each.day).min()
-  suspect = books.differences.sum(each => {
-    is_suspect =
-      each.status(today) is :unknown_receipt and first_left is some(day) and each.day >= day
-    if is_suspect { each.received } else { 0 }
-  })
-
-  by_manufacturer = books.received - min(suspect, in_transit)
+  held_back = min(suspect_receipts(books.differences, moving), in_transit)
+  by_manufacturer = books.received - held_back
   by_supplier = books.shipped - in_transit
   Supply {
     surely_arrived: min(by_manufacturer, by_supplier),
     maybe_arrived: max(by_manufacturer, by_supplier),
+    held_back,
     in_transit: moving.map(each => Arrival {
       day: each.due else panic("a shipment in transit has a due date"),
       quantity: each.shipped,
@@ -59,6 +53,15 @@ pub fn Supply.new(books: Reconciliation, promises: Schedule, today: Day) -> Supp
     // A promise that was missed only comes with the next one, whose running total includes it.
     open_promises: Schedule { points: promises.points.filter(point => point.day >= today) },
   }
+}
+
+// What the manufacturer received beyond the supplier's books, since the first shipment in transit
+// left. It may be such a shipment, booked under a wrong number or none.
+fn suspect_receipts(differences: [Delivery], moving: [Delivery]) -> Quantity {
+  first_left = moving.map(each => each.day).min() else return 0
+  differences.sum(each => {
+    if each.last_received is some(day) and day >= first_left { max(-each.gap(), 0) } else { 0 }
+  })
 }
 
 pub fn Supply.in_transit_by(self, day: Day) -> Quantity {

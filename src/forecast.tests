@@ -17,10 +17,12 @@ test "a shipment that's due after its promise is counted when it's due" {
   expect [21, 23].map(day => supply.coming_by(day)) == [0, 100]
 }
 
-test "a shipment in transit isn't counted again as a receipt with a wrong number" {
-  supply = supply_of([sent("A", 18, 100)], [booked("a", 19, 100)])
-  expect supply.maybe_arrived + supply.coming_by(99) == 100
-  expect supply.surely_arrived + supply.coming_by(99) == 100
+test "a shipment in transit isn't counted again as a receipt with a wrong number, or none" {
+  number: Text? = each("b", "A", none)
+  receipts = [booked("A", 4, 50), booked(number, 19, 100)]
+  supply = supply_of([sent("A", 1, 50), sent("B", 18, 100)], receipts)
+  expect supply.maybe_arrived + supply.coming_by(99) == 150
+  expect supply.surely_arrived + supply.coming_by(99) == 150
 }
 
 test "a receipt from before a shipment left isn't that shipment" {

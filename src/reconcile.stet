@@ -28,6 +28,7 @@ pub data Delivery {
   shipped: Quantity = 0,
   received: Quantity = 0,
   receipt_count: Int = 0,
+  last_received: Day? = none,
   place: Int,  // Where it belongs among the supplier's lines.
 }
 
@@ -199,6 +200,7 @@ fn pair_up(shipments: [Shipment], receipts: [Booking]) -> List<Delivery> {
     if receipt.number is some(number) and places.get(number) is some(place) {
       deliveries[place].received += receipt.quantity
       deliveries[place].receipt_count += 1
+      deliveries[place].last_received = receipt.day
       latest = max(latest, place)
     } else {
       deliveries.push(Delivery {
@@ -206,6 +208,7 @@ fn pair_up(shipments: [Shipment], receipts: [Booking]) -> List<Delivery> {
         day: receipt.day,
         received: receipt.quantity,
         receipt_count: 1,
+        last_received: receipt.day,
         place: latest,
       })
     }
