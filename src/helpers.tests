@@ -1,7 +1,9 @@
 // What several modules' tests share.
 
 import time
+import ./assess { Assessment, assess }
 import ./calendar { Day }
+import ./parts
 import ./reconcile { Booking, Shipment }
 import ./schedule { Point, Schedule }
 import ./sheets { Sheet, Sheets }
@@ -44,4 +46,9 @@ pub fn Rows.sheets(self) -> Sheets {
   texts[:resets] = "side,date,part,amount,schedule_amount\n{@resets}"
   texts[:calendar] = "day,working\n{@calendar}"
   Sheets { texts }
+}
+
+pub fn Rows.assessment(self) -> Assessment {
+  today = on("2027-01-08")
+  assess(parts.load(@sheets(), today)[0], today)
 }

@@ -5,6 +5,7 @@ import ./assess { Assessment }
 import ./calendar { Day, show_day }
 import ./forecast { Shortage }
 import ./tables { Table }
+import ./warnings { warnings }
 
 pub fn full(assessments: [Assessment], today: Day) -> Text {
   var report = "As of {show_day(today)}\n\n{tables.summary(assessments).aligned()}"
@@ -15,6 +16,7 @@ pub fn full(assessments: [Assessment], today: Day) -> Text {
 fn section(assessment: Assessment) -> Text {
   var text = "\n== {printf.replace_control_chars(assessment.part.name)} ==\n"
   text.add("{outlook(assessment)}\n{last_agreed(assessment)}\n")
+  for warning in warnings(assessment) { text.add("Warning: {warning}\n") }
   text.add("\n{tables.totals(assessment).aligned()}")
   text.add(titled("Differences since the last agreement", tables.differences(assessment)))
   text.add(titled("Demand changed inside the no-change period", tables.changes(assessment)))

@@ -1,11 +1,6 @@
-import ./assess { assess }
-import ./helpers { Rows, on }
-import ./parts
+import ./helpers { Rows }
 
-fn report_on(rows: Rows) -> Text {
-  today = on("2027-01-08")
-  section(assess(parts.load(rows.sheets(), today)[0], today))
-}
+fn report_on(rows: Rows) -> Text { section(rows.assessment()) }
 
 test "a part with no schedule isn't called covered" {
   expect report_on(Rows {}).contains(

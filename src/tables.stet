@@ -5,6 +5,7 @@ import ./assess { Assessment }
 import ./calendar { Day, show_day }
 import ./rebase { rebase }
 import ./schedule { Quantity }
+import ./warnings { warnings }
 
 pub data Column { title: Text, is_number: Bool = false }
 
@@ -34,6 +35,7 @@ pub fn summary(assessments: [Assessment]) -> Table {
       numbers("In transit"),
       numbers("Disputed"),
       numbers("Changes"),
+      numbers("Warnings"),
       words("Last agreed"),
     ],
     rows: assessments.map(each => [
@@ -45,6 +47,7 @@ pub fn summary(assessments: [Assessment]) -> Table {
       "{each.in_transit()}",
       "{each.disputed()}",
       "{each.demand.changes.size}",
+      "{warnings(each).size}",
       each.books.agreement?.shipment.number else "",
     ]),
   }

@@ -1,9 +1,9 @@
 As of 2027-01-08
 
-Part     Status    First short  By  Really short  In transit  Disputed  Changes  Last agreed
-BRACKET  short     2027-01-14   20  2027-01-19           400        20        1  B-102
-HINGE    disputed  2027-01-18   30                         0        50        0  H-301
-CLIP     covered                                        1000         0        0  C-201
+Part     Status    First short  By  Really short  In transit  Disputed  Changes  Warnings  Last agreed
+BRACKET  short     2027-01-14   20  2027-01-19           400        20        1         0  B-102
+HINGE    disputed  2027-01-18   30                         0        50        0         1  H-301
+CLIP     covered                                        1000         0        0         0  C-201
 
 == BRACKET ==
 Runs short on 2027-01-14, by 20. If the higher count is right, it still does on 2027-01-19, by 100.
@@ -36,6 +36,7 @@ Date        Required  Promised  Expected  Balance
 == HINGE ==
 Runs short on 2027-01-18, by 30. If the higher count of what has arrived is right, it's covered.
 Last agreed at shipment H-301 of 2026-09-14, on a total of 300.
+Warning: The supplier's promises end on 2027-01-15, before the shortage.
 
 Totals                 Own count  Resets  Since 2026-09-01  Since last agreed
 Supplier shipped             300     300               600                300

@@ -1,0 +1,55 @@
+// What the forecast took for granted, or left out, that a planner should check.
+
+import ./assess { Assessment }
+import ./calendar { show_day }
+
+pub fn warnings(assessment: Assessment) -> List<Text> {
+  var found = List<Text>()
+  if missing_reset(assessment) is some(text) { found.push(text) }
+  if missed_promise(assessment) is some(text) { found.push(text) }
+  if tight_promise(assessment) is some(text) { found.push(text) }
+  if promises_end(assessment) is some(text) { found.push(text) }
+
+  Assessment { part, supply, today, .. } = assessment
+  if supply.held_back > 0 {
+    found.push(
+      "Receipts of {supply.held_back} may be goods in transit that were booked wrongly, so they count only once, when those are due."
+    )
+  }
+
+  if part.later_rows > 0 {
+    found.push("Left out {part.later_rows.with_noun("row", "rows")} from after {show_day(today)}.")
+  }
+
+  found
+}
+
+// After a reset that nobody listed, a new schedule looks as if it had all been delivered already.
+fn missing_reset(assessment: Assessment) -> Text? {
+  last = try assessment.demand.schedule.points.last()
+  excess = assessment.books.received - last.total
+  if excess <= 0 { return none }
+  "The manufacturer has received {excess} more than its whole schedule asks for. Is a reset missing?"
+}
+
+fn missed_promise(assessment: Assessment) -> Text? {
+  last = try assessment.part.promises.points.last_where(point => point.day < assessment.today)
+  missing = last.total - assessment.books.shipped
+  if missing <= 0 { return none }
+  "The supplier hasn't shipped {missing} that it promised by {show_day(last.day)}. Only a later promise can bring them."
+}
+
+fn tight_promise(assessment: Assessment) -> Text? {
+  Assessment { part, supply, today, .. } = assessment
+  last = try supply.open_promises.points.last_where(point => point.day < today + part.transit_days)
+  missing = supply.still_promised_by(last.day)
+  if missing == 0 { return none }
+  "The forecast counts on {missing} promised by {show_day(last.day)}, which haven't been shipped and take {Int(part.transit_days).with_noun("day", "days")} to arrive."
+}
+
+fn promises_end(assessment: Assessment) -> Text? {
+  shortage = try assessment.shortage
+  last = assessment.part.promises.points.last() else return "The supplier has issued no promises."
+  if shortage.day <= last.day { return none }
+  "The supplier's promises end on {show_day(last.day)}, before the shortage."
+}
