@@ -6,6 +6,7 @@ import time
 import zone
 import ./assess { assess_all }
 import ./calendar { Day }
+import ./export { Export }
 import ./parts
 import ./report
 import ./sheets { Sheet, Sheets }
@@ -17,10 +18,11 @@ data Options {
   folder: cli.File,
   as_of: time.Date?,  // the day to report on (default: today)
   part: List<Text>,   // report only on this part
+  csv: Export?,       // print one table as CSV, in place of the report
 }
 
 Options is cli.Cli {
-  folder as "FOLDER", as_of as "--as-of DATE", part as "--part NAME"
+  folder as "FOLDER", as_of as "--as-of DATE", part as "--part NAME", csv as "--csv"
 }
 
 type UnknownPart { name: Text }
@@ -70,7 +72,12 @@ fn main() -> u8 {
   }
 
   assessments = assess_all(chosen, today)
-  output = report.full(assessments, today)
+  output = if options.csv is some(choice) {
+    export.as_csv(choice, assessments)
+  } else {
+    report.full(assessments, today)
+  }
+
   io.with_stdout(add => add(output)) catch e {
     return io.report(3, "reconcile: the output is incomplete: {e}")
   }

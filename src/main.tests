@@ -54,3 +54,26 @@ test "bad input is refused, with its place and no report" with scenarios {
       == refused("receipts.csv, line 2: the part \"\u{fffd}NUT\" isn't in parts.csv")
   })
 }
+
+test "--csv prints one table for every part" with scenarios {
+  with_example(() => {
+    expect run_command("in --as-of 2027-01-08 --csv differences") == CommandResult {
+      exit_code: 1,
+      stdout: """
+        Part,Shipment,Date,Shipped,Received,Gap,Reason,Due
+        BRACKET,B-103,2027-01-04,500,480,20,counted short,
+        BRACKET,B-104,2027-01-07,400,0,400,in transit,2027-01-11
+        HINGE,H-302,2026-12-21,300,250,50,counted short,
+        CLIP,C-202,2027-01-07,1000,0,1000,in transit,2027-01-11
+
+        """,
+    }
+
+    expect run_command("in --as-of 2027-01-08 --csv summary").stdout
+      .contains("\nBRACKET,short,2027-01-14,20,2027-01-19,400,20,1,0,B-102\n")
+    expect run_command("in --as-of 2027-01-08 --csv schedules").stdout
+      .contains(`"BRACKET","2027-01-19","1500","1400","1380","-120"`)
+    expect run_command("in --as-of 2027-01-08 --csv warnings").stdout
+      == "Part,Warning\nHINGE,\"The supplier's promises end on 2027-01-15, before the shortage.\"\n"
+  })
+}

@@ -79,17 +79,21 @@ pub fn totals(assessment: Assessment) -> Table {
   }
 }
 
+pub fn difference_columns() -> List<Column> {
+  [
+    words("Shipment"),
+    words("Date"),
+    numbers("Shipped"),
+    numbers("Received"),
+    numbers("Gap"),
+    words("Reason"),
+    words("Due"),
+  ]
+}
+
 pub fn differences(assessment: Assessment) -> Table {
   Table {
-    columns: [
-      words("Shipment"),
-      words("Date"),
-      numbers("Shipped"),
-      numbers("Received"),
-      numbers("Gap"),
-      words("Reason"),
-      words("Due"),
-    ],
+    columns: difference_columns(),
     rows: assessment.books.differences.map(each => {
       status = each.status(assessment.today)
       [
@@ -105,16 +109,14 @@ pub fn differences(assessment: Assessment) -> Table {
   }
 }
 
+pub fn change_columns() -> List<Column> {
+  [words("Issued"), words("Date"), numbers("Change"), numbers("Total was"), numbers("Total is")]
+}
+
 pub fn changes(assessment: Assessment) -> Table {
   base = assessment.books.agreed_total()
   Table {
-    columns: [
-      words("Issued"),
-      words("Date"),
-      numbers("Change"),
-      numbers("Total was"),
-      numbers("Total is"),
-    ],
+    columns: change_columns(),
     rows: assessment.demand.changes.map(change => [
       show_day(change.issued),
       show_day(change.day),
@@ -125,15 +127,13 @@ pub fn changes(assessment: Assessment) -> Table {
   }
 }
 
+pub fn schedule_columns() -> List<Column> {
+  [words("Date"), numbers("Required"), numbers("Promised"), numbers("Expected"), numbers("Balance")]
+}
+
 pub fn schedules(assessment: Assessment) -> Table {
   Table {
-    columns: [
-      words("Date"),
-      numbers("Required"),
-      numbers("Promised"),
-      numbers("Expected"),
-      numbers("Balance"),
-    ],
+    columns: schedule_columns(),
     rows: rebase(assessment).map(line => [
       show_day(line.day),
       number_cell(line.required),

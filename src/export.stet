@@ -1,0 +1,46 @@
+// One of the report's tables for all the parts, as CSV for a spreadsheet.
+
+import csv
+import ./assess { Assessment }
+import ./tables
+import ./warnings { warnings }
+
+pub type Export = summary | differences | changes | schedules | warnings
+
+pub fn as_csv(export: Export, assessments: [Assessment]) -> Text {
+  match export {
+    :summary => write(tables.summary(assessments))
+    :differences =>
+      by_part(tables.difference_columns(), assessments, each => tables.differences(each).rows)
+    :changes => by_part(tables.change_columns(), assessments, each => tables.changes(each).rows)
+    :schedules =>
+      by_part(tables.schedule_columns(), assessments, each => tables.schedules(each).rows)
+    :warnings => by_part(
+      [tables.Column { title: "Warning" }],
+      assessments,
+      each => warnings(each).map(text => List.filled(1, text)),
+    )
+  }
+}
+
+// Joins the parts' rows, with each one's name in front.
+fn by_part(
+  columns: [tables.Column],
+  assessments: [Assessment],
+  rows_of: fn(Assessment) -> List<List<Text>>,
+) -> Text {
+  var rows = List<List<Text>>()
+  for assessment in assessments {
+    for row in rows_of(assessment) { rows.push([assessment.part.name] + row) }
+  }
+
+  write(tables.Table { columns: [tables.Column { title: "Part" }] + columns, rows })
+}
+
+// The names come from the other company, so a cell that could run as a formula is escaped.
+fn write(contents: tables.Table) -> Text {
+  var writer = csv.Writer.for_people(',', line_ending: :lf)
+  writer.write_row(contents.columns.map(column => column.title))
+  for row in contents.rows { writer.write_row(row) }
+  writer.take_text()
+}
