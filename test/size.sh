@@ -1,0 +1,49 @@
+#!/bin/sh
+# Runs the built program on many parts, and on one part with a very long history.
+set -eu
+
+# Writes the folder `in`: $1 parts with $2 shipments each, spread over 2026, and weekly releases.
+# One receipt of each part is 1 short, the last shipment is in transit, and both sides reset.
+generate() {
+  rm -rf in
+  mkdir in
+  printf 'side,date\nsupplier,2026-06-30\nmanufacturer,2026-09-30\n' > in/resets.csv
+  awk -v parts="$1" -v count="$2" '
+    function date(n) { return sprintf("%d-%02d-%02d", 2026 + int(n / 336), int(n % 336 / 28) + 1, n % 28 + 1) }
+    BEGIN {
+      print "part,since,transit_days,no_change_days" > "in/parts.csv"
+      print "part,shipment,date,total" > "in/shipments.csv"
+      print "part,shipment,date,total" > "in/receipts.csv"
+      print "part,issued,date,total" > "in/demand.csv"
+      print "part,issued,week,total" > "in/promises.csv"
+      for (p = 0; p < parts; p++) {
+        print "P" p ",2026-01-01,3,14" > "in/parts.csv"
+        shipped = received = shipped_reset = received_reset = 0
+        for (s = 0; s < count; s++) {
+          day = s == count - 1 ? 335 : int(s * 335 / count)
+          if (day >= 168 && !shipped_reset++) shipped = 0
+          if (day >= 252 && !received_reset++) received = 0
+          print "P" p ",S" s "," date(day) "," (shipped += 10) > "in/shipments.csv"
+          if (s < count - 1) print "P" p ",S" s "," date(day) "," (received += s == 5 ? 9 : 10) > "in/receipts.csv"
+        }
+        for (issued = 279; issued <= 335; issued += 7)
+          for (day = 336; day < 396; day++)
+            print "P" p "," date(issued) "," date(day) "," received + 10 * (day - 335) > "in/demand.csv"
+        for (week = 1; week <= 12; week++)
+          printf "P%d,2026-12-28,2027-W%02d,%d\n", p, week, shipped + 70 * week > "in/promises.csv"
+      }
+    }'
+}
+
+check() {
+  generate "$1" "$2"
+  start=$(date +%s)
+  code=0
+  "$PROGRAM" in --as-of 2026-12-28 > out || code=$?
+  echo "$1 parts of $2 shipments took $(( $(date +%s) - start )) s"
+  [ "$code" = 1 ]
+  [ "$(grep -cE '^P[0-9]+ +short +2027-01-02 +10 +2027-01-02 +10 +1 +0 +0 +S4$' out)" = "$1" ]
+}
+
+check 2000 250
+check 1 300000
