@@ -171,12 +171,17 @@ fn Story.arrivals(self) -> List<Int> {
 fn Story.counts(self) -> (Int, Int) {
   moving = @trucks.filter(truck => @is_moving(truck))
   on_the_road = moving.sum(truck => Int(truck.pieces))
-  surplus = @trucks
+  trucks = @in_order()
+  settled = @last_agreed().map(at => at + 1) else 0
+  unsettled = trucks[settled..]
+  surplus = unsettled
     .filter(truck => moving.any(other => other.left <= truck.left + truck.delay))
     .sum(truck => max(truck.counted() - truck.pieces, 0))
   theirs = @trucks.sum(truck => Int(truck.pieces)) - on_the_road
   ours = @trucks.sum(truck => truck.counted()) - min(surplus, on_the_road)
-  (min(theirs, ours), max(theirs, ours))
+  both = trucks[..settled].sum(truck => Int(truck.pieces))
+    + unsettled.sum(truck => min(truck.counted(), truck.pieces))
+  (both, max(theirs, ours))
 }
 
 fn Story.runs_short(self, arrived: Int) -> Shortage? {
@@ -191,7 +196,7 @@ fn Story.runs_short(self, arrived: Int) -> Shortage? {
   none
 }
 
-fn Story.last_agreed(self) -> Text? {
+fn Story.last_agreed(self) -> Int? {
   trucks = @in_order()
   for at in reverse 0..trucks.size {
     so_far = trucks[..at + 1]
@@ -199,7 +204,7 @@ fn Story.last_agreed(self) -> Text? {
         and trucks[at].counted() == trucks[at].pieces
         and so_far.sum(truck => truck.counted()) == so_far.sum(truck => Int(truck.pieces))
         and not so_far.any(truck => @is_moving(truck)) {
-      return "S{at}"
+      return at
     }
   }
 
@@ -232,7 +237,7 @@ test "the program agrees with the model, whatever the resets" (
   expect found.real_shortage == story.runs_short(higher)
   expect found.in_transit()
     == story.trucks.sum(truck => if story.is_moving(truck) { Int(truck.pieces) } else { 0 })
-  expect found.books.agreement?.shipment.number == story.last_agreed()
+  expect found.books.agreement?.shipment.number == story.last_agreed().map(at => "S{at}")
   expect found.demand.changes.map(change => (change.day, change.quantity)) == story.changes()
 }
 

@@ -29,6 +29,7 @@ pub fn Supply.new(books: Reconciliation, promises: Schedule, today: Day) -> Supp
     result.surely_arrived + coming(result, day) <= max(books.shipped, promises.total_by(day))
   }
 
+  claim result.surely_arrived <= books.received
   claim result.shipped == books.shipped
   claim result.surely_arrived <= result.maybe_arrived
   claim every point in result.open_promises.points {
@@ -41,8 +42,9 @@ pub fn Supply.new(books: Reconciliation, promises: Schedule, today: Day) -> Supp
   held_back = min(suspect_receipts(books.differences, moving), in_transit)
   by_manufacturer = books.received - held_back
   by_supplier = books.shipped - in_transit
+  confirmed = books.received - unconfirmed_receipts(books.differences)
   Supply {
-    surely_arrived: min(by_manufacturer, by_supplier),
+    surely_arrived: min(min(by_manufacturer, by_supplier), confirmed),
     maybe_arrived: max(by_manufacturer, by_supplier),
     held_back,
     in_transit: moving.map(each => Arrival {
@@ -62,6 +64,14 @@ fn suspect_receipts(differences: [Delivery], moving: [Delivery]) -> Quantity {
   differences.sum(each => {
     if each.last_received is some(day) and day >= first_left { max(-each.gap(), 0) } else { 0 }
   })
+}
+
+// What was received beyond a shipment's quantity, less the corrections that may have answered it.
+// Comparing the totals alone would let a receipt that was booked twice make up for a lost truck.
+fn unconfirmed_receipts(differences: [Delivery]) -> Quantity {
+  surplus = differences.sum(each => if each.number is none { 0 } else { max(-each.gap(), 0) })
+  corrected = differences.sum(each => if each.number is none { max(each.gap(), 0) } else { 0 })
+  max(surplus - corrected, 0)
 }
 
 pub fn Supply.in_transit_by(self, day: Day) -> Quantity {

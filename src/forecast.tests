@@ -35,6 +35,20 @@ test "an overdue shipment isn't relied on, even though it was promised" {
   expect (supply.surely_arrived, supply.maybe_arrived, supply.coming_by(99)) == (0, 100, 0)
 }
 
+test "a receipt that was booked twice doesn't make up for a lost truck" {
+  supply =
+    supply_of([sent("A", 1, 100), sent("B", 9, 100)], [booked("A", 4, 100), booked("A", 4, 100)])
+  expect (supply.surely_arrived, supply.maybe_arrived) == (100, 200)
+}
+
+test "an overcount that either side has corrected is no longer in dispute" {
+  raised = supply_of([sent("A", 1, 100), sent(none, 5, 10)], [booked("A", 4, 110)])
+  expect (raised.surely_arrived, raised.maybe_arrived) == (110, 110)
+
+  lowered = supply_of([sent("A", 1, 100)], [booked("A", 4, 110), booked(none, 5, -10)])
+  expect (lowered.surely_arrived, lowered.maybe_arrived) == (100, 100)
+}
+
 test "a missed promise comes with the next one" {
   expect supply_of([], [], [(17, 100)]).coming_by(99) == 0
 
