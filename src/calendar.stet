@@ -19,7 +19,10 @@ pub table Weekday {
 fn days_since_monday(day: Day) -> Int { (day + 3).floor_mod(7) }
 
 pub fn show_day(day: Day) -> Text {
-  number = time.DayNumber.of(day) else return "after 9999-12-31"
+  number = time.DayNumber.of(day) else {
+    return if day < 0 { "before 0000-01-01" } else { "after 9999-12-31" }
+  }
+
   "{time.Date.from_day_number(number)}"
 }
 

@@ -10,6 +10,7 @@ expect Week.parse(each("2027-W53", "2027-W00", "2027-W2", "27-W02", "2027-W+2", 
 
 expect show_day(on("2027-01-08")) == "2027-01-08"
 expect show_day(on("9999-12-31") + 1) == "after 9999-12-31"
+expect show_day(on("0000-01-01") - 1) == "before 0000-01-01"
 
 test "weeks and weekdays agree with the standard library's" (date: time.Date) {
   expect days_since_monday(date.day_number()) + 1 == date.weekday()

@@ -29,9 +29,10 @@ fn titled(title: Str, contents: Table) -> Text {
 }
 
 fn outlook(assessment: Assessment) -> Text {
-  if assessment.part.releases.is_empty() { return "The manufacturer has issued no schedule." }
-
-  first = assessment.shortage else return "Covered to the end of the manufacturer's schedule."
+  last =
+    assessment.demand.schedule.points.last() else return "The manufacturer has issued no schedule."
+  first = assessment.shortage
+    else return "Covered to the end of the manufacturer's schedule, {show_day(last.day)}."
   opening = "Runs short {how_short(first)}."
   real = assessment.real_shortage
     else return "{opening} If the higher count of what has arrived is right, it's covered."

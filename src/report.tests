@@ -1,4 +1,7 @@
+import time
+import ./assess { assess }
 import ./helpers { Rows }
+import ./parts
 
 fn report_on(rows: Rows) -> Text { section(rows.assessment()) }
 
@@ -21,4 +24,32 @@ test "a name can't send codes to the terminal" {
   })
 
   expect not report.contains("\u{1b}")
+}
+
+test "any dates and totals are reported on or refused, and never crash" (
+  dates: [time.Date; 6],
+  totals: [Int; 6],
+  days: u16,
+  today: time.Date,
+) {
+  rows = Rows {
+    parts: "P,0000-01-01,{days},{days}",
+    shipments: "P,,{dates[0]},{totals[0]},\nP,A,{today},{Int.max_value()},",
+    receipts: "P,,{dates[1]},{totals[1]}",
+    demand: "P,{dates[2]},{dates[3]},{totals[2]},\nP,{today},{dates[4]},{totals[3]},",
+    promises: "P,{today},{dates[5]},{totals[4]},",
+    resets: "supplier,{dates[1]},,,\nmanufacturer,{dates[0]},P,{totals[5]},",
+  }
+
+  loaded = parts.load(rows.sheets(), today.day_number()) catch _ { return }
+  expect section(assess(loaded[0], today.day_number())).starts_with("\n== P ==\n")
+}
+
+test "totals that together are too large for an Int stay exact" {
+  rows = Rows {
+    demand: "P,2027-01-04,2027-01-12,{Int.max_value()},",
+    resets: "manufacturer,2026-12-31,P,{Int.max_value()},",
+  }
+
+  expect report_on(rows).contains("Runs short on 2027-01-12, by 18446744073709551614.")
 }

@@ -53,7 +53,7 @@ Date        Required  Promised  Expected  Balance
 2027-01-18       580       600       550      -30
 
 == CLIP ==
-Covered to the end of the manufacturer's schedule.
+Covered to the end of the manufacturer's schedule, 2027-01-18.
 Last agreed at shipment C-201 of 2026-12-15, on a total of 2000.
 
 Totals                 Own count  Resets  Since 2026-09-01  Since last agreed
