@@ -21,3 +21,32 @@
 4. No part runs short before the date that I'm shown, and a disputed count never hides a shortage.
 5. Every piece of the gap between the two totals is explained, once.
 6. I see every change to demand inside the no-change period, and none that didn't happen.
+
+## Other rules
+
+- The sides agree at a shipment if they counted it alike, nothing before it is in transit, and their
+  totals match with the receipts put in the supplier's order. Whatever came before that is settled.
+- Receipts with the same shipment number are added up. What's missing from a partly received shipment
+  is a counting disagreement, and isn't in transit.
+- A shipment with no `due` date is due `transit_days` calendar days after it left, or on the next
+  working day. It's in transit through that day.
+- A receipt that the supplier's books don't confirm isn't in the lower count, so it can't make up for
+  goods that are missing elsewhere. If it came after a shipment in transit had left, it may be that
+  shipment, so up to the quantity in transit it isn't in the higher count either.
+- A delivery covers the demand of the day on which it arrives. A backlog is a shortage today.
+- Stock and safety stock aren't read. The manufacturer's required totals are taken to allow for them.
+- A promise is for arrival, so no transit time is added to it. Only the supplier's latest release
+  counts. A promise that was missed comes with the next one, or never if there's none.
+- A release replaces the one before it from the day after its issue, or from its first row if that's
+  earlier. What was already due stays due, up to the new release's first total.
+- Nothing is known to be due before the first row of a part's first release. When the next release is
+  compared with it, what had been received is taken as what was due there.
+- The no-change period runs through `no_change_days` calendar days after a release's issue. A change is
+  shown while its release is the latest, or its period lasts. A change to the backlog is dated on the
+  day of issue.
+- Shipments, receipts and releases from after the day of the report are left out, with a warning. Rows
+  may be in any order, except that one day's shipments or receipts must be in the order of booking.
+- A part with no demand has the status `no demand`. Neither that nor a warning changes the exit code.
+- One bad row stops the whole run, with its file and line. That includes an unknown part or column, a
+  shipment number that the supplier uses twice for a part, and a total that falls with no reset.
+- A total has to fit in 64 bits, and a number of days is at most 65,535.
