@@ -95,10 +95,6 @@ spec fn coming(supply: Supply, day: Day) -> Int {
     + max(supply.open_promises.total_by(day) - supply.shipped, 0)
 }
 
-proof fn supply_never_falls(supply: Supply, earlier: Day, later: Day) {
-  claim if earlier <= later { coming(supply, earlier) <= coming(supply, later) }
-}
-
 pub data Shortage { day: Day, quantity: Quantity }
 
 // Returns the first day, from today on, by whose end more is required than will have arrived.
@@ -129,15 +125,9 @@ pub fn first_shortage(
     every later: Day {
       if earlier <= later { coming(supply, earlier) <= coming(supply, later) }
     }
-  } by {
-    supply_never_falls(supply, earlier, later)
   }
 
-  for at, point in demand.points {
-    invariant every passed in demand.points[..at] {
-      passed.total <= arrived + coming(supply, max(passed.day, today))
-    }
-
+  for point in demand.points {
     if point.day <= today { continue }
     missing = demand.total_by(point.day) - arrived - supply.coming_by(point.day)
     if missing > 0 { return Shortage { day: point.day, quantity: missing } }

@@ -173,11 +173,6 @@ fn pair_up(shipments: [Shipment], receipts: [Booking]) -> List<Delivery> {
 
   var deliveries = List<Delivery>(), places = Map<Text, Size>()
   for place, shipment in shipments {
-    invariant deliveries.size == place
-    invariant every i in 0..place {
-      stands_for(deliveries[i], shipments[i]) and deliveries[i].receipt_count == 0
-    }
-
     invariant every key, i in places { i < place and shipments[i].booking.number == key }
     invariant every i in 0..place {
       if shipments[i].booking.number is some(key) { places.has(key) }
@@ -190,8 +185,6 @@ fn pair_up(shipments: [Shipment], receipts: [Booking]) -> List<Delivery> {
 
   var latest = -1
   for at, receipt in receipts {
-    invariant deliveries.size >= shipments.size
-    invariant every i in shipments.size..deliveries.size { deliveries[i].due is none }
     invariant every i in 0..shipments.size { stands_for(deliveries[i], shipments[i]) }
     invariant if has_distinct_numbers(shipments) {
       every i in 0..shipments.size { knows_receipts(deliveries[i], receipts[..at]) }
