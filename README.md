@@ -53,18 +53,19 @@ The folder holds UTF-8 CSV files, as in [example/](example). Dates are like 2027
 
 ## What's proved and what's tested
 
-Proved, for each function's every input:
+Proved of the calculations, whatever they're given. What's passed from one to the next is only tested.
 
 - The differences that are listed add up to the whole gap between shipped and received.
 - What's counted as in transit adds up to exactly the shipments that have no receipt and aren't past
   due. This needs distinct shipment numbers, which is checked as the file is read.
-- The forecast never counts on more than the supplier has shipped or has promised by that day, so goods
-  in transit can't count again as a promise. Nor does it take more to have arrived than either book says.
+- The forecast behind First short never counts on more than the supplier has shipped or has promised by
+  that day, so goods in transit can't count again as a promise. Nor does it take more to have arrived
+  than either book says.
 - A total converts to the same quantity after a reset as it did before. Working out a reset's amount,
   and choosing which count a row is in, are only tested.
 - A promise is dated on its week's last working day, or on the first one after a week that has none.
   Reading the calendar and telling a date's weekday are only tested.
-- Given the demand and the forecast, the date shown is short by the amount shown, and no day from today
+- Given the demand and the forecast, the date found is short by the amount given, and no day from today
   until then is. With no date, no day is. First short is never later than Really short.
 - Given two schedules, the changes listed inside a period add up, on each of its days, to how far the
   running total moved, and none is zero. Choosing the two schedules and the period is only tested.
