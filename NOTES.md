@@ -12,6 +12,13 @@
    schedule from zero on its own has to say what it took off.
 4. **When does the no-change period start?** We count it from the day that each new schedule is
    issued, and not from the day of the report.
+5. **Does an agreement settle mistakes that only cancel out?** If one truck is booked twice, another
+   of that size is lost, and the totals match at a later shipment, we call it all settled. The books
+   look the same when the second truck came and was booked under the first one's number. So only
+   after the last agreement is an unconfirmed receipt kept from making up for missing goods.
+6. **What is a row with no shipment number for?** It doesn't say, so we go by the rules below. A return
+   that only one side has booked can pass for the correction of its earlier mistake, and a stray
+   receipt for the recount of an earlier shipment. A column for the reason would settle it.
 
 ## Rules that must always hold
 
@@ -33,6 +40,12 @@
 - A receipt that the supplier's books don't confirm isn't in the lower count, so it can't make up for
   goods that are missing elsewhere. If it came after a shipment in transit had left, it may be that
   shipment, so up to the quantity in transit it isn't in the higher count either.
+- A blank row that adds to a total is in the lower count as far as the other side counts those pieces
+  too: in a blank row of its own, in a miscounted shipment that had left by then, or in an earlier
+  receipt with an unknown number. It never confirms a shipment that has no receipt, or the excess of one
+  that was received more than once.
+- What both sides take off in blank rows is one return, and comes off the lower count once. What only
+  one takes off first undoes what it alone had counted by that day, and the rest is a return.
 - A delivery covers the demand of the day on which it arrives. A backlog is a shortage today.
 - Stock and safety stock aren't read. The manufacturer's required totals are taken to allow for them.
 - A promise is for arrival, so no transit time is added to it. Only the supplier's latest release

@@ -1,7 +1,8 @@
 // Works out what the manufacturer will have by each day, and when that first falls short.
 
 import ./calendar { Day }
-import ./reconcile { Delivery, Reconciliation }
+import ./disputes { Transit, in_doubt }
+import ./reconcile { Reconciliation }
 import ./schedule { Quantity, Schedule }
 
 pub data Arrival { day: Day, quantity: Quantity } where quantity >= 0
@@ -38,13 +39,14 @@ pub fn Supply.new(books: Reconciliation, promises: Schedule, today: Day) -> Supp
 
   moving = books.differences.filter(each => each.status(today) is :in_transit)
   in_transit = moving.sum(each => each.shipped)
+  transit = Transit { quantity: in_transit, first_left: moving.map(each => each.day).min() }
 
-  held_back = min(suspect_receipts(books.differences, moving), in_transit)
+  held_back = min(books.differences.sum(each => transit.suspect(each)), in_transit)
   by_manufacturer = books.received - held_back
   by_supplier = books.shipped - in_transit
-  confirmed = books.received - unconfirmed_receipts(books.differences)
+  confirmed = by_supplier - in_doubt(books.differences, transit, today)
   Supply {
-    surely_arrived: min(min(by_manufacturer, by_supplier), confirmed),
+    surely_arrived: min(by_manufacturer, confirmed),
     maybe_arrived: max(by_manufacturer, by_supplier),
     held_back,
     in_transit: moving.map(each => Arrival {
@@ -55,23 +57,6 @@ pub fn Supply.new(books: Reconciliation, promises: Schedule, today: Day) -> Supp
     // A promise that was missed only comes with the next one, whose running total includes it.
     open_promises: Schedule { points: promises.points.filter(point => point.day >= today) },
   }
-}
-
-// What the manufacturer received beyond the supplier's books, since the first shipment in transit
-// left. It may be such a shipment, booked under a wrong number or none.
-fn suspect_receipts(differences: [Delivery], moving: [Delivery]) -> Quantity {
-  first_left = moving.map(each => each.day).min() else return 0
-  differences.sum(each => {
-    if each.last_received is some(day) and day >= first_left { max(-each.gap(), 0) } else { 0 }
-  })
-}
-
-// What was received beyond a shipment's quantity, less the corrections that may have answered it.
-// Comparing the totals alone would let a receipt that was booked twice make up for a lost truck.
-fn unconfirmed_receipts(differences: [Delivery]) -> Quantity {
-  surplus = differences.sum(each => if each.number is none { 0 } else { max(-each.gap(), 0) })
-  corrected = differences.sum(each => if each.number is none { max(each.gap(), 0) } else { 0 })
-  max(surplus - corrected, 0)
 }
 
 pub fn Supply.in_transit_by(self, day: Day) -> Quantity {

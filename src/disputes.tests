@@ -1,0 +1,87 @@
+import ./forecast { Shortage, Supply }
+import ./helpers { Rows, booked, on, sent, totals }
+import ./reconcile { Booking, Shipment, reconcile }
+
+// Gives the lower and the higher count of what has arrived by day 20.
+fn counts(shipments: [Shipment], receipts: [Booking]) -> (Quantity, Quantity) {
+  supply = Supply(reconcile(shipments, receipts, 20), totals([]), 20)
+  (supply.surely_arrived, supply.maybe_arrived)
+}
+
+fn expect_100_of_200_confirmed(shipments: Str, receipts: Str) {
+  found = Rows { shipments, receipts, demand: "P,2027-01-04,2027-01-12,200," }.assessment()
+  expect found.verdict() == :disputed
+  expect found.shortage == Shortage { day: on("2027-01-12"), quantity: 100 }
+}
+
+test "a blank receipt from before a lost truck left doesn't make up for it" {
+  expect_100_of_200_confirmed(
+    "P,A,2026-12-01,100,\nP,B,2026-12-15,200,",
+    "P,A,2026-12-04,100\nP,,2026-12-05,200",
+  )
+}
+
+test "a return that both sides booked doesn't excuse a later double booking" {
+  expect_100_of_200_confirmed(
+    "P,A,2026-12-01,100,\nP,,2026-12-07,0,\nP,B,2026-12-08,100,\nP,C,2026-12-15,200,",
+    "P,A,2026-12-04,100\nP,,2026-12-05,0\nP,B,2026-12-11,100\nP,B,2026-12-11,200",
+  )
+}
+
+test "a return that both sides booked doesn't excuse an earlier double booking" {
+  shipments = [sent("A", 1, 100), sent("B", 2, 100), sent(none, each(6, 7, 8), -100)]
+  receipts = [booked("A", 4, 100), booked("A", 4, 100), booked(none, 7, -100)]
+  expect counts(shipments, receipts) == (0, 100)
+}
+
+test "no receipt makes up for a lost truck, unless it has that truck's number" {
+  number: Text? = each("A", "X", none)
+  receipts = [booked("A", 4, 100), booked(number, each(5, 9, 12), 100)]
+  expect counts([sent("A", 1, 100), sent("B", 9, 100)], receipts) == (100, 200)
+}
+
+test "a blank receipt is a recount only of a shipment that had left" {
+  shipments = [sent("A", 5, 100)]
+  expect counts(shipments, [booked(none, 4, 10), booked("A", 8, 90)]) == (90, 100)
+  expect counts(shipments, [booked("A", 5, 90), booked(none, each(5, 9), 10)]) == (100, 100)
+}
+
+test "a receipt that may be in transit isn't also a recount" {
+  shipments = [sent("A", 1, 100), sent("B", 2, 100), sent("C", 18, 50)]
+  receipts = [booked("A", 4, 100), booked("A", 4, 100), booked("B", 5, 50), booked(none, 19, 50)]
+  expect counts(shipments, receipts) == (150, 250)
+}
+
+test "a later surplus doesn't make up for a return that the supplier hasn't booked" {
+  receipts = [booked("A", 4, 100), booked(none, 5, -30), booked("B", 6, 130)]
+  expect counts([sent("A", 1, 100), sent("B", 3, 100)], receipts) == (170, 200)
+}
+
+test "the supplier's correction doesn't confirm a double booking, or a later shipment's overcount" {
+  twice = [booked("A", 8, 100), booked("A", 8, 100)]
+  expect counts([sent("A", 5, 100), sent(none, 9, 100)], twice) == (100, 200)
+  expect counts([sent(none, 4, 10), sent("A", 5, 100)], [booked("A", 8, 110)]) == (100, 110)
+}
+
+test "the supplier may correct a shipment that's on the road" {
+  change = each(-10, 10)
+  expect counts([sent("A", 1, 100), sent(none, 2, change)], [booked("A", 4, 100 + change)])
+    == (100 + change, 100 + change)
+}
+
+test "a miscount that both sides correct is in dispute the other way" {
+  shipments = [sent("A", 1, 100), sent(none, each(5, 7), -10), sent("B", 9, 100)]
+  expect counts(shipments, [booked("A", 4, 90), booked(none, 6, 10)]) == (90, 190)
+}
+
+test "a balance that both sides brought forward is confirmed" {
+  expect counts([sent(none, 2, 500)], [booked(none, each(1, 2, 3), 500)]) == (500, 500)
+}
+
+test "a lost truck that's written off, or a double booking that's reversed, leaves no dispute" {
+  written_off = [sent("A", 1, 100), sent("B", 2, 70), sent(none, 9, -70)]
+  expect counts(written_off, [booked("A", 4, 100)]) == (100, 100)
+
+  reversed = [booked("A", 4, 100), booked(none, 5, -30), booked("A", 7, 100), booked(none, 7, -100)]
+  expect counts([sent("A", 1, 100), sent(none, 6, -30)], reversed) == (70, 70)
+}
