@@ -33,6 +33,12 @@ pub fn assess(take part: Part, today: Day) -> Assessment {
   books = reconcile(part.shipments, part.receipts, today)
   demand = Demand(part.releases, part.receipts, part.no_change_days, today)
   supply = Supply(books, part.promises, today)
+
+  // With no demand, nothing is short, even if returns have taken a total below 0.
+  if part.releases.is_empty() {
+    return Assessment { part, today, books, demand, supply, shortage: none, real_shortage: none }
+  }
+
   shortage = first_shortage(demand.schedule, supply.surely_arrived, supply, today)
   real_shortage = first_shortage(demand.schedule, supply.maybe_arrived, supply, today)
   Assessment { part, today, books, demand, supply, shortage, real_shortage }

@@ -1,49 +1,33 @@
 // Makes up what happened to a part, writes it down as the two sides would, and compares the program
 // with a day-by-day model. The model works in plain quantities, and calls nothing of the program's.
 
+import random
 import time
 import ./export { Export }
 import ./helpers { Rows }
+import ./history { AnyDay, History, Line, PastDay, Pieces, today, total }
 
-// Days are counted from Monday 2026-12-21, so day 18 is the day of the report, 2027-01-08.
-const today = 18
 const last_day = 55
-
-type PastDay = Int where 0 <= it <= today
-type AnyDay = Int where 0 <= it < 42
-type Pieces = Int where 0 <= it <= 9
-type Delay = Int where 0 <= it <= 6
-
-type Fate = intact | miscounted(Pieces) | lost
-type Truck { left: PastDay, pieces: Pieces, delay: Delay, fate: Fate }
 
 // What a reset takes off: the closing total, one stated amount, or one each for books and schedule.
 type Style = closing | stated(Pieces) | separate(Pieces, Pieces)
 type YearEnd { day: PastDay, style: Style }
 
 type Story {
-  trucks: List<Truck>,
+  history: History,
   first_issued: PastDay,
   first_needs: List<(AnyDay, Pieces)>,
   issued: PastDay,
   needs: List<(AnyDay, Pieces)>,
   promised_on: PastDay,
   promises: [Pieces; 6],
-  holidays: List<AnyDay>,
 }
 
 fn date(day: Int) -> time.Date {
   time.Date { year: 2026, month: 12, day: 21 }.plus_days(day) else panic("it's a near day")
 }
 
-fn Truck.has_arrived(self) -> Bool { @fate is not :lost and @left + @delay <= today }
-
-fn Truck.counted(self) -> Int {
-  if not @has_arrived() { return 0 }
-  if @fate is :miscounted(pieces) { pieces } else { @pieces }
-}
-
-fn Story.in_order(self) -> List<Truck> { @trucks.sorted_by(truck => truck.left) }
+fn name(number: Int?) -> Text { number.map(known => "S{known}") else "" }
 
 fn due_by(needs: [(AnyDay, Pieces)], day: Int) -> Int {
   needs.sum(((needed, pieces)) => if needed <= day { Int(pieces) } else { 0 })
@@ -51,31 +35,36 @@ fn due_by(needs: [(AnyDay, Pieces)], day: Int) -> Int {
 
 // Writing it down
 
-// A line of one side's books, with the quantity that it adds.
-type Entry { number: Int, day: Int, pieces: Int }
-
 // One side's files. `taken` says how much its resets had taken off its schedule by each day.
 type Written { book: Text = "", resets: Text = "", taken: List<Int> = [] }
 
-fn write_side(side: Str, entries: [Entry], year_ends: [YearEnd], line_end: Str) -> Written {
-  var written = Written {}, total = 0, taken = 0
+fn write_side(side: Str, lines: [Line], year_ends: [YearEnd]) -> Written {
+  var written = Written {}, running = 0, taken = 0
   for day in 0..=today {
     written.taken.push(taken)
-    for entry in entries {
-      if entry.day != day { continue }
-      total += entry.pieces
-      written.book.add("P,S{entry.number},{date(day)},{total}{line_end}\n")
+    for line in lines {
+      if line.day != day { continue }
+      running += line.pieces
+      due = if line.states_due {
+        ",{date(line.due)}"
+      } else if side == "supplier" {
+        ","
+      } else {
+        ""
+      }
+
+      written.book.add("P,{name(line.number)},{date(day)},{running}{due}\n")
     }
 
     year_end = year_ends.first_where(each => each.day == day) else continue
     (cells, off_book, off_schedule): (Text, Int, Int) = match year_end.style {
-      :closing => (",,", total, total)
+      :closing => (",,", running, running)
       :stated(amount) => ("P,{amount},", amount, amount)
       :separate(book, schedule) => ("P,{book},{schedule}", book, schedule)
     }
 
     written.resets.add("{side},{date(day)},{cells}\n")
-    total -= off_book
+    running -= off_book
     taken += off_schedule
   }
 
@@ -94,16 +83,9 @@ fn write_release(issued: Int, needs: [(AnyDay, Pieces)], taken: Int) -> Text {
 }
 
 fn Story.written(self, supplier_ends: [YearEnd] = [], manufacturer_ends: [YearEnd] = []) -> Rows {
-  var sent = List<Entry>(), received = List<Entry>()
-  for number, truck in @in_order() {
-    sent.push(Entry { number, day: truck.left, pieces: truck.pieces })
-    if truck.has_arrived() {
-      received.push(Entry { number, day: truck.left + truck.delay, pieces: truck.counted() })
-    }
-  }
-
-  supplier = write_side("supplier", sent, supplier_ends, ",")
-  manufacturer = write_side("manufacturer", received, manufacturer_ends, "")
+  books = @history.books()
+  supplier = write_side("supplier", books.sent, supplier_ends)
+  manufacturer = write_side("manufacturer", books.received, manufacturer_ends)
   var rows = Rows {
     shipments: supplier.book,
     receipts: manufacturer.book,
@@ -116,11 +98,11 @@ fn Story.written(self, supplier_ends: [YearEnd] = [], manufacturer_ends: [YearEn
   }
 
   for week in 0..6 {
-    total = @promised_through(week) - supplier.taken[@promised_on]
-    rows.promises.add("P,{date(@promised_on)},{date(week * 7)},{total},\n")
+    promised = @promised_through(week) - supplier.taken[@promised_on]
+    rows.promises.add("P,{date(@promised_on)},{date(week * 7)},{promised},\n")
   }
 
-  for day in Set.of(@holidays) { rows.calendar.add("{date(day)},no\n") }
+  for day in Set.of(@history.holidays) { rows.calendar.add("{date(day)},no\n") }
   rows
 }
 
@@ -130,32 +112,20 @@ fn Story.promised_through(self, week: Int) -> Int {
   @promises[..week + 1].sum(pieces => Int(pieces))
 }
 
-fn Story.works_on(self, day: Int) -> Bool { day % 7 < 5 and not @holidays.any(each => each == day) }
-
-fn Story.next_working_day(self, day: Int) -> Int {
-  if @works_on(day) { day } else { @next_working_day(day + 1) }
-}
-
 fn Story.promise_day(self, week: Int) -> Int {
   var last: Int? = none
   for day in week * 7..week * 7 + 7 {
-    if @works_on(day) { last = day }
+    if @history.works_on(day) { last = day }
   }
 
-  last else @next_working_day(week * 7)
-}
-
-fn Story.is_moving(self, truck: Truck) -> Bool {
-  not truck.has_arrived() and @next_working_day(truck.left + 3) >= today
+  last else @history.next_working_day(week * 7)
 }
 
 // What comes on each day: the trucks on the road, and what each promise adds to those before it.
 fn Story.arrivals(self) -> List<Int> {
-  var arrivals = List.filled(last_day + 1, 0), covered = 0
-  for truck in @trucks {
-    covered += truck.pieces
-    if @is_moving(truck) { arrivals[@next_working_day(truck.left + 3)] += truck.pieces }
-  }
+  books = @history.books()
+  var arrivals = List.filled(last_day + 1, 0), covered = total(books.sent)
+  for truck in books.moving() { arrivals[truck.due] += truck.pieces }
 
   for week in 0..6 {
     if @promise_day(week) >= today and @promised_through(week) > covered {
@@ -167,44 +137,12 @@ fn Story.arrivals(self) -> List<Int> {
   arrivals
 }
 
-// Returns the lower and the higher count of what has arrived.
-fn Story.counts(self) -> (Int, Int) {
-  moving = @trucks.filter(truck => @is_moving(truck))
-  on_the_road = moving.sum(truck => Int(truck.pieces))
-  trucks = @in_order()
-  settled = @last_agreed().map(at => at + 1) else 0
-  unsettled = trucks[settled..]
-  surplus = unsettled
-    .filter(truck => moving.any(other => other.left <= truck.left + truck.delay))
-    .sum(truck => max(truck.counted() - truck.pieces, 0))
-  theirs = @trucks.sum(truck => Int(truck.pieces)) - on_the_road
-  ours = @trucks.sum(truck => truck.counted()) - min(surplus, on_the_road)
-  both = trucks[..settled].sum(truck => Int(truck.pieces))
-    + unsettled.sum(truck => min(truck.counted(), truck.pieces))
-  (both, max(theirs, ours))
-}
-
 fn Story.runs_short(self, arrived: Int) -> Shortage? {
   arrivals = @arrivals()
   for day in today..=last_day {
     missing = due_by(@needs, day) - arrived - arrivals[..day + 1].sum()
     if missing > 0 {
       return Shortage { day: date(day).day_number(), quantity: missing }
-    }
-  }
-
-  none
-}
-
-fn Story.last_agreed(self) -> Int? {
-  trucks = @in_order()
-  for at in reverse 0..trucks.size {
-    so_far = trucks[..at + 1]
-    if trucks[at].has_arrived()
-        and trucks[at].counted() == trucks[at].pieces
-        and so_far.sum(truck => truck.counted()) == so_far.sum(truck => Int(truck.pieces))
-        and not so_far.any(truck => @is_moving(truck)) {
-      return at
     }
   }
 
@@ -226,18 +164,55 @@ fn Story.changes(self) -> List<(Day, Quantity)> {
   changes
 }
 
+fn expect_books_match(found: Assessment, past: History) {
+  books = past.books()
+  settled = books.sent[..books.settled()]
+  expect found.books.agreement?.shipment.number == settled.last().map(line => name(line.number))
+  expect found.books.agreed_total() == total(settled)
+
+  listed = found.books.differences.map(each => {
+    "{each.number else ""} {each.day} {each.gap()} {each.status(found.today).label}"
+  })
+
+  modeled = books.differences().map(each => {
+    "{name(each.number)} {date(each.day).day_number()} {each.gap} {each.reason}"
+  })
+
+  expect listed.sorted() == modeled.sorted()
+  expect found.in_transit() == total(books.moving())
+  expect found.disputed() == books.differences().sum(each => each.gap) - total(books.moving())
+
+  (lower, higher) = books.counts()
+  expect found.supply.surely_arrived == lower
+  expect found.supply.maybe_arrived == higher
+}
+
+fn assess_books(past: History) -> Assessment {
+  books = past.books()
+  Rows {
+    shipments: write_side("supplier", books.sent, []).book,
+    receipts: write_side("manufacturer", books.received, []).book,
+  }.assessment()
+}
+
+test "busy books are reconciled as the model says" (seed: u64) {
+  var rng = random.new(seed)
+  for _ in 0..20 {
+    past = history.busy(edit rng)
+    expect_books_match(assess_books(past), past)
+  }
+}
+
 test "the program agrees with the model, whatever the resets" (
   story: Story,
   supplier_ends: List<YearEnd>,
   manufacturer_ends: List<YearEnd>,
 ) {
   found = story.written(supplier_ends, manufacturer_ends).assessment()
-  (lower, higher) = story.counts()
+  (lower, higher) = story.history.books().counts()
+  expect_books_match(found, story.history)
   expect found.shortage == story.runs_short(lower)
   expect found.real_shortage == story.runs_short(higher)
-  expect found.in_transit()
-    == story.trucks.sum(truck => if story.is_moving(truck) { Int(truck.pieces) } else { 0 })
-  expect found.books.agreement?.shipment.number == story.last_agreed().map(at => "S{at}")
   expect found.demand.changes.map(change => (change.day, change.quantity)) == story.changes()
 }
 
@@ -251,4 +226,11 @@ test "resets change nothing in any exported table" (
   for choice in Export.all {
     expect export.as_csv(choice, reset) == export.as_csv(choice, plain)
   }
+}
+
+test "returns that take a total below 0 are neither a promise nor demand" {
+  rows = Rows { shipments: each("", "P,,2026-12-01,-30,"), receipts: "P,,2026-12-01,-30" }
+  expect rows.assessment().verdict() == :no_demand
+  expect Rows { ..rows, demand: "P,2027-01-04,2027-01-08,10," }.assessment().shortage?.quantity
+    == 40
 }

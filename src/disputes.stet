@@ -13,6 +13,7 @@ type Position {
   extra: Pieces = 0,        // What it added.
   confirmable: Pieces = 0,  // The part of `extra` that a correction by the other side can confirm.
   withdrawn: Pieces = 0,    // What it took off, and we take as undoing `extra`.
+  blocked: Pieces = 0,      // The part of `confirmable` that `withdrawn` may have been for.
   returned: Pieces = 0,     // What it took off with nothing to undo.
 }
 
@@ -23,7 +24,7 @@ fn Position.add(edit self, pieces: Pieces, confirmable: Pieces) {
 
 // A correction upward first confirms what the other side had already counted.
 fn Position.raise(edit self, edit other: Position, pieces: Pieces, confirmable: Pieces) {
-  confirmed = min(confirmable, max(other.confirmable - other.withdrawn, 0))
+  confirmed = min(confirmable, other.confirmable - other.blocked)
   other.extra -= confirmed
   other.confirmable -= confirmed
   @add(pieces - confirmed, confirmable - confirmed)
@@ -33,12 +34,14 @@ fn Position.raise(edit self, edit other: Position, pieces: Pieces, confirmable: 
 fn Position.take_off(edit self, edit other: Position, pieces: Pieces) {
   reopened = min(pieces, other.withdrawn)
   other.withdrawn -= reopened
+  other.blocked = min(other.blocked, other.withdrawn)
   matched = min(pieces - reopened, other.returned)
   other.returned -= matched
 
   alone = pieces - reopened - matched
   undone = min(alone, @extra - @withdrawn)
   @withdrawn += undone
+  @blocked = min(@blocked + undone, @confirmable)
   @returned += alone - undone
 }
 
@@ -55,13 +58,15 @@ pub fn Transit.suspect(self, line: Delivery) -> Pieces {
   }
 }
 
-type Kind =
-  | missing  // The first two have a shipment number, and the rest don't.
-  | surplus
-  | supplier_added
-  | supplier_took_off
-  | manufacturer_added
-  | manufacturer_took_off
+// The first two have a shipment number, and the rest don't. One day's entries are taken by `turn`.
+table Kind              | turn: Int {
+  missing               | 0
+  surplus               | 0
+  supplier_added        | 1
+  supplier_took_off     | 1
+  manufacturer_added    | 2
+  manufacturer_took_off | 2
+}
 
 // A difference, with the day from which it counts.
 data Entry { kind: Kind, day: Day, pieces: Pieces, confirmable: Pieces = 0 }
@@ -99,7 +104,7 @@ fn Entry.new(line: Delivery, transit: Transit, last_overcount: Day) -> Entry {
   Entry { kind: :supplier_added, day: max(day, last_overcount), pieces, confirmable: pieces }
 }
 
-// Leaves out what's in transit. A day's corrections come after its shipments and receipts.
+// Leaves out what's in transit.
 fn entries_by_date(differences: [Delivery], transit: Transit, today: Day) -> List<Entry> {
   var entries = List<Entry>(), last_overcount = Int.min_value()
   for line in differences {
@@ -109,7 +114,7 @@ fn entries_by_date(differences: [Delivery], transit: Transit, today: Day) -> Lis
     entries.push(entry)
   }
 
-  entries.sort_by(entry => (entry.day, entry.kind is not :missing | :surplus))
+  entries.sort_by(entry => (entry.day, entry.kind.turn))
   entries
 }
 

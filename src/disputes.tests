@@ -85,3 +85,11 @@ test "a lost truck that's written off, or a double booking that's reversed, leav
   reversed = [booked("A", 4, 100), booked(none, 5, -30), booked("A", 7, 100), booked(none, 7, -100)]
   expect counts([sent("A", 1, 100), sent(none, 6, -30)], reversed) == (70, 70)
 }
+
+test "an earlier write-off, or a return that both sides booked, doesn't spoil a recount" {
+  receipts = [booked("B", 8, 90), booked(none, 12, 10)]
+  expect counts([sent("A", 1, 70), sent(none, 4, -70), sent("B", 5, 100)], receipts) == (100, 100)
+
+  with_return = [receipts[0], booked(none, 10, -30), receipts[1]]
+  expect counts([sent("B", 5, 100), sent(none, each(9, 11), -30)], with_return) == (70, 70)
+}

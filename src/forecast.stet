@@ -65,6 +65,8 @@ pub fn Supply.in_transit_by(self, day: Day) -> Quantity {
 
 // A promise is a running total, so it includes all that has been shipped, arrived or not.
 pub fn Supply.still_promised_by(self, day: Day) -> Quantity {
+  // Returns can take the supplier's total below 0, and that's no promise to bring it back.
+  if not @open_promises.has_begun(day) { return 0 }
   max(@open_promises.total_by(day) - @shipped, 0)
 }
 
@@ -77,7 +79,11 @@ pub fn Supply.coming_by(self, day: Day) -> Quantity {
 
 spec fn coming(supply: Supply, day: Day) -> Int {
   supply.in_transit.sum(arrival => if arrival.day <= day { arrival.quantity } else { 0 })
-    + max(supply.open_promises.total_by(day) - supply.shipped, 0)
+    + if supply.open_promises.has_begun(day) {
+      max(supply.open_promises.total_by(day) - supply.shipped, 0)
+    } else {
+      0
+    }
 }
 
 pub data Shortage { day: Day, quantity: Quantity }
