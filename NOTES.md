@@ -43,7 +43,7 @@
 - A blank row that adds to a total is in the lower count as far as the other side counts those pieces
   too: in a blank row of its own, in a miscounted shipment that had left by then, or in an earlier
   receipt with an unknown number. It never confirms a shipment that has no receipt, or the excess of one
-  that was received more than once.
+  that was received more than once. What both sides add in blank rows counts once.
 - What both sides take off in blank rows is one return, and comes off the lower count once. What only
   one takes off first undoes what it alone had counted by that day, and the rest is a return.
 - A delivery covers the demand of the day on which it arrives. A backlog is a shortage today.

@@ -8,13 +8,15 @@ import ./schedule { Quantity }
 
 type Pieces = Quantity where it >= 0
 
-// What one side has booked, and the other hasn't.
+// One side's position in the dispute.
 type Position {
-  extra: Pieces = 0,        // What it added.
+  extra: Pieces = 0,        // What it has counted, and the other side hasn't.
   confirmable: Pieces = 0,  // The part of `extra` that a correction by the other side can confirm.
-  withdrawn: Pieces = 0,    // What it took off, and we take as undoing `extra`.
+  withdrawn: Pieces = 0,    // What it alone took off, and we take as undoing `extra`.
   blocked: Pieces = 0,      // The part of `confirmable` that `withdrawn` may have been for.
-  returned: Pieces = 0,     // What it took off with nothing to undo.
+  returned: Pieces = 0,     // What it alone took off, with nothing to undo.
+  raised: Pieces = 0,       // What its blank rows have added.
+  conceded: Pieces = 0,     // The part of `raised` that confirmed the other side's count.
 }
 
 fn Position.add(edit self, pieces: Pieces, confirmable: Pieces) {
@@ -27,6 +29,8 @@ fn Position.raise(edit self, edit other: Position, pieces: Pieces, confirmable: 
   confirmed = min(confirmable, other.confirmable - other.blocked)
   other.extra -= confirmed
   other.confirmable -= confirmed
+  @raised += pieces
+  @conceded += confirmed
   @add(pieces - confirmed, confirmable - confirmed)
 }
 
@@ -136,5 +140,8 @@ fn left_in_doubt(entries: [Entry]) -> Pieces {
     }
   }
 
-  supplier.extra - supplier.withdrawn + manufacturer.returned
+  // What both sides added may be one delivery, so it can't confirm a miscount of each of them.
+  conceded_twice =
+    max(supplier.conceded + manufacturer.conceded - max(supplier.raised, manufacturer.raised), 0)
+  supplier.extra - supplier.withdrawn + manufacturer.returned + conceded_twice
 }

@@ -1,10 +1,12 @@
+import random
 import ./forecast { Shortage, Supply }
 import ./helpers { Rows, booked, on, sent, totals }
+import ./history { History, Line, Truck }
 import ./reconcile { Booking, Shipment, reconcile }
 
-// Gives the lower and the higher count of what has arrived by day 20.
-fn counts(shipments: [Shipment], receipts: [Booking]) -> (Quantity, Quantity) {
-  supply = Supply(reconcile(shipments, receipts, 20), totals([]), 20)
+// Gives the lower and the higher count of what has arrived.
+fn counts(shipments: [Shipment], receipts: [Booking], today: Day = 20) -> (Quantity, Quantity) {
+  supply = Supply(reconcile(shipments, receipts, today), totals([]), today)
   (supply.surely_arrived, supply.maybe_arrived)
 }
 
@@ -74,6 +76,12 @@ test "a miscount that both sides correct is in dispute the other way" {
   expect counts(shipments, [booked("A", 4, 90), booked(none, 6, 10)]) == (90, 190)
 }
 
+test "a blank row that both sides booked doesn't let an overcount make up for a short count" {
+  shipments = [sent("A", 1, 100), sent("B", 2, 100), sent(none, each(8, 9, 10), 10)]
+  receipts = [booked("A", 4, 110), booked("B", 5, 90), booked(none, 9, 10)]
+  expect counts(shipments, receipts) == (200, 210)
+}
+
 test "a balance that both sides brought forward is confirmed" {
   expect counts([sent(none, 2, 500)], [booked(none, each(1, 2, 3), 500)]) == (500, 500)
 }
@@ -92,4 +100,40 @@ test "an earlier write-off, or a return that both sides booked, doesn't spoil a 
 
   with_return = [receipts[0], booked(none, 10, -30), receipts[1]]
   expect counts([sent("B", 5, 100), sent(none, each(9, 11), -30)], with_return) == (70, 70)
+}
+
+// The rest compare the counts with what really happened, and know nothing of the rules above.
+
+fn booking(line: Line) -> Booking {
+  booked(line.number.map(number => "S{number}"), line.day, line.pieces)
+}
+
+fn counts_of(past: History, first: [Shipment] = []) -> (Quantity, Quantity) {
+  books = past.books()
+  shipments = books.sent.map(line => Shipment { booking: booking(line), due: line.due })
+  counts(first + shipments, books.received.map(booking), history.today)
+}
+
+test "the lower count is never above what really arrived" (seed: u64) {
+  var rng = random.new(seed)
+  for _ in 0..100 {
+    past = history.busy(edit rng)
+
+    // A large lost truck keeps the totals apart, so that no mistakes are settled by canceling out.
+    expect counts_of(past, [sent("lost", -9, 1000)]).0 <= past.really_arrived() + past.misleading()
+  }
+}
+
+test "with one truck's mistake, the truth lies between the two counts" (truck: Truck) {
+  past = History { trucks: [truck] }
+  (lower, higher) = counts_of(past)
+  expect lower <= past.really_arrived()
+  if past.books().moving().is_empty() { expect past.really_arrived() <= higher }
+}
+
+test "a mistake that has been put right leaves no dispute" (truck: Truck, after: history.Delay) {
+  // These two are put right by writing the truck's number on its receipt.
+  fate = if truck.fate is :misnumbered(_) | :unnumbered { :intact } else { truck.fate }
+  past = History { trucks: [Truck { ..truck, left: 0, fate, corrected_after: after }] }
+  expect counts_of(past) == (past.really_arrived(), past.really_arrived())
 }

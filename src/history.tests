@@ -97,6 +97,46 @@ fn delay_or_never(edit rng: random.Rng) -> Delay? {
   if rng.below(3) == 0 { none } else { delay(edit rng) }
 }
 
+// What really happened
+
+// The pieces that have come and stayed. Of a miscount, the side that would correct it is wrong.
+pub fn History.really_arrived(self) -> Int {
+  delivered = @trucks
+    .filter(truck => truck.left + truck.delay <= today)
+    .sum(truck => match truck.fate {
+      :lost => 0
+      :miscounted(counted, :supplier) => Int(counted)
+      :split(first, later) if truck.left + truck.delay + later > today =>
+        Int(min(first, truck.pieces))
+      else => Int(truck.pieces)
+    })
+
+  delivered + @blanks.sum(blank => match (blank.is_return, blank.sides_booked()) {
+    (true, 1 | 2) => -blank.pieces
+    (false, 2) => Int(blank.pieces)
+    else => 0
+  })
+}
+
+// The pieces in blank rows that can pass for a correction of something else (NOTES.md, question 6):
+// those that only one side has booked, and the supplier's for a truck that hasn't come.
+pub fn History.misleading(self) -> Int {
+  early =
+    @trucks.filter(truck => truck.left + truck.delay > today and truck.corrected_after is not none)
+  @blanks.filter(blank => blank.sides_booked() == 1).sum(blank => Int(blank.pieces))
+    + early.sum(truck => if truck.fate is :miscounted(counted, :supplier) {
+      max(counted - truck.pieces, 0)
+    } else {
+      0
+    })
+}
+
+fn Blank.sides_booked(self) -> Int {
+  [@supplier_after, @manufacturer_after].count(
+    after => after is some(days) and @day + days <= today
+  )
+}
+
 // Writing it down
 
 // A line of one side's books, with the quantity that it adds.
@@ -293,13 +333,15 @@ pub fn Books.counts(self) -> (Int, Int) {
       .sum(line => min(line.pieces, total(@receipts_of(line))))
 
   var open = [0, 0], barred = [0, 0], undone = [0, 0], maybe_undone = [0, 0], returned = [0, 0]
+  var added = [0, 0], confirmed = 0
   for piece in @pieces() {
     own = Int(piece.side)
     other = 1 - own
+    if piece.is_blank and piece.mark != :taken_off { added[own] += 1 }
     match piece.mark {
       :open if piece.is_blank and open[other] > maybe_undone[other] => {
         open[other] -= 1
-        lower += 1
+        confirmed += 1
       }
       :open => open[own] += 1
       :barred => barred[own] += 1
@@ -320,6 +362,7 @@ pub fn Books.counts(self) -> (Int, Int) {
     }
   }
 
+  lower += min(confirmed, max(added[0], added[1]))
   on_the_road = total(@moving())
   ours = total(@received) - min(@differences().sum(each => @suspect(each)), on_the_road)
   (min(lower, ours), max(total(@sent) - on_the_road, ours))
