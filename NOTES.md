@@ -53,7 +53,7 @@
 - A release replaces the one before it from the day after its issue, or from its first row if that's
   earlier. What was already due stays due, up to the new release's first total.
 - Nothing is known to be due before the first row of a part's first release. When the next release is
-  compared with it, what had been received is taken as what was due there.
+  compared with it, what had been received is taken as what was due there, up to any later total.
 - The no-change period runs through `no_change_days` calendar days after a release's issue. A change is
   shown while its release is the latest, or its period lasts. A change to the backlog is dated on the
   day of issue.

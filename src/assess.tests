@@ -1,25 +1,27 @@
 // Makes up what happened to a part, writes it down as the two sides would, and compares the program
 // with a day-by-day model. The model works in plain quantities, and calls nothing of the program's.
 
+import arrays
 import random
 import time
 import ./export { Export }
 import ./helpers { Rows }
-import ./history { AnyDay, History, Line, PastDay, Pieces, today, total }
-
-const last_day = 55
+import ./history { History, Line, PastDay, Pieces, today, total }
+import ./plans { Moved, NearDay, Plan, last_day }
+import ./rebase
 
 // What a reset takes off: the closing total, one stated amount, or one each for books and schedule.
 type Style = closing | stated(Pieces) | separate(Pieces, Pieces)
-type YearEnd { day: PastDay, style: Style }
+type YearEnd { day: NearDay, style: Style }
+
+type Period = Int where 0 <= it <= 9
 
 type Story {
   history: History,
-  first_issued: PastDay,
-  first_needs: List<(AnyDay, Pieces)>,
-  issued: PastDay,
-  needs: List<(AnyDay, Pieces)>,
+  plans: List<Plan>,
+  no_change_days: Period,
   promised_on: PastDay,
+  promises_counted_on: [NearDay?; 6],
   promises: [Pieces; 6],
 }
 
@@ -29,18 +31,15 @@ fn date(day: Int) -> time.Date {
 
 fn name(number: Int?) -> Text { number.map(known => "S{known}") else "" }
 
-fn due_by(needs: [(AnyDay, Pieces)], day: Int) -> Int {
-  needs.sum(((needed, pieces)) => if needed <= day { Int(pieces) } else { 0 })
-}
-
 // Writing it down
 
-// One side's files. `taken` says how much its resets had taken off its schedule by each day.
+// One side's files. `taken` says how much its resets had taken off its schedule by each day. It
+// ends at a coming reset that has no amount, since no row may count from after one.
 type Written { book: Text = "", resets: Text = "", taken: List<Int> = [] }
 
 fn write_side(side: Str, lines: [Line], year_ends: [YearEnd]) -> Written {
   var written = Written {}, running = 0, taken = 0
-  for day in 0..=today {
+  for day in 0..=last_day {
     written.taken.push(taken)
     for line in lines {
       if line.day != day { continue }
@@ -64,6 +63,7 @@ fn write_side(side: Str, lines: [Line], year_ends: [YearEnd]) -> Written {
     }
 
     written.resets.add("{side},{date(day)},{cells}\n")
+    if day >= today and year_end.style is :closing { break }
     running -= off_book
     taken += off_schedule
   }
@@ -71,12 +71,19 @@ fn write_side(side: Str, lines: [Line], year_ends: [YearEnd]) -> Written {
   written
 }
 
-fn write_release(issued: Int, needs: [(AnyDay, Pieces)], taken: Int) -> Text {
+// The last two cells of a schedule's row: its total in that side's count, and `counted_on`.
+fn Written.cells(self, pieces: Int, issued: Int, counted_on: NearDay?) -> Text {
+  day = min(counted_on.map(stated => Int(stated)) else issued, @taken.size - 1)
+  "{pieces - @taken[day]},{if counted_on is none { "" } else { "{date(day)}" }}"
+}
+
+fn Written.release(self, plan: Plan) -> Text {
   var text = ""
-  for day in issued..42 {
-    if day == issued or needs.any(need => need.0 == day) {
-      text.add("P,{date(issued)},{date(day)},{due_by(needs, day) - taken},\n")
-    }
+  for day in plan.row_days() {
+    counted_on = plan.recounts.first_where(((from, _)) => from <= day).map(((_, stated)) => stated)
+    text.add(
+      "P,{date(plan.issued)},{date(day)},{@cells(plan.due_by(day), plan.issued, counted_on)}\n"
+    )
   }
 
   text
@@ -87,19 +94,16 @@ fn Story.written(self, supplier_ends: [YearEnd] = [], manufacturer_ends: [YearEn
   supplier = write_side("supplier", books.sent, supplier_ends)
   manufacturer = write_side("manufacturer", books.received, manufacturer_ends)
   var rows = Rows {
+    parts: "P,2026-01-01,3,{@no_change_days}",
     shipments: supplier.book,
     receipts: manufacturer.book,
-    demand: write_release(@issued, @needs, manufacturer.taken[@issued]),
+    demand: plans.one_a_day(@plans).reversed().map(plan => manufacturer.release(plan)).join(""),
     resets: supplier.resets + manufacturer.resets,
   }
 
-  if @first_issued < @issued {
-    rows.demand.add(write_release(@first_issued, @first_needs, manufacturer.taken[@first_issued]))
-  }
-
   for week in 0..6 {
-    promised = @promised_through(week) - supplier.taken[@promised_on]
-    rows.promises.add("P,{date(@promised_on)},{date(week * 7)},{promised},\n")
+    cells = supplier.cells(@promised_through(week), @promised_on, @promises_counted_on[week])
+    rows.promises.add("P,{date(@promised_on)},{date(week * 7)},{cells}\n")
   }
 
   for day in Set.of(@history.holidays) { rows.calendar.add("{date(day)},no\n") }
@@ -137,10 +141,17 @@ fn Story.arrivals(self) -> List<Int> {
   arrivals
 }
 
+fn Story.standing(self) -> plans.Standing {
+  plans.follow(@plans, @history.books().received, @no_change_days)
+}
+
 fn Story.runs_short(self, arrived: Int) -> Shortage? {
   arrivals = @arrivals()
+  due = @standing().due
+  if due[last_day] is none { return none }
+
   for day in today..=last_day {
-    missing = due_by(@needs, day) - arrived - arrivals[..day + 1].sum()
+    missing = (due[day] else 0) - arrived - arrivals[..day + 1].sum()
     if missing > 0 {
       return Shortage { day: date(day).day_number(), quantity: missing }
     }
@@ -149,20 +160,17 @@ fn Story.runs_short(self, arrived: Int) -> Shortage? {
   none
 }
 
-fn Story.changes(self) -> List<(Day, Quantity)> {
-  var changes = List<(Day, Quantity)>()
-  if @first_issued >= @issued { return changes }
-
-  for day in @issued..=@issued + 7 {
-    before = if day == @issued { -1 } else { day - 1 }
-    change = due_by(@needs, day)
-      - due_by(@needs, before)
-      - (due_by(@first_needs, day) - due_by(@first_needs, before))
-    if change != 0 { changes.push((date(day).day_number(), change)) }
+fn Story.promised_by(self, day: Int) -> Int? {
+  for week in reverse 0..6 {
+    if @promise_day(week) <= day { return @promised_through(week) }
   }
 
-  changes
+  none
 }
+
+// Comparing
+
+fn story_day(day: Day) -> Int { day - date(0).day_number() }
 
 fn expect_books_match(found: Assessment, past: History) {
   books = past.books()
@@ -187,6 +195,35 @@ fn expect_books_match(found: Assessment, past: History) {
   expect found.supply.maybe_arrived == higher
 }
 
+// The rebased table's latest line gives the totals of every day from today on.
+fn expect_rebased_match(found: Assessment, story: Story, arrived: Int) {
+  lines = rebase.rebase(found)
+  base = Int(found.books.agreed_total())
+  due = story.standing().due
+  arrivals = story.arrivals()
+  for day in today..=last_day {
+    line = lines.last_where(each => story_day(each.day) <= day) else panic("today has a line")
+    expect line.required.map(pieces => Int(pieces) + base) == due[day]
+    expect line.promised.map(pieces => Int(pieces) + base) == story.promised_by(day)
+    expect line.expected + base == arrived + arrivals[..day + 1].sum()
+  }
+}
+
+fn expect_story_matches(found: Assessment, story: Story) {
+  (lower, higher) = story.history.books().counts()
+  expect_books_match(found, story.history)
+  expect_rebased_match(found, story, lower)
+  expect found.shortage == story.runs_short(lower)
+  expect found.real_shortage == story.runs_short(higher)
+  expect story.standing().changes == found.demand.changes.map(change => Moved {
+    issued: story_day(change.issued),
+    day: story_day(change.day),
+    pieces: Int(change.quantity),
+    was: Int(change.total_before),
+    now: Int(change.total_after),
+  })
+}
+
 fn assess_books(past: History) -> Assessment {
   books = past.books()
   Rows {
@@ -208,12 +245,34 @@ test "the program agrees with the model, whatever the resets" (
   supplier_ends: List<YearEnd>,
   manufacturer_ends: List<YearEnd>,
 ) {
-  found = story.written(supplier_ends, manufacturer_ends).assessment()
-  (lower, higher) = story.history.books().counts()
-  expect_books_match(found, story.history)
-  expect found.shortage == story.runs_short(lower)
-  expect found.real_shortage == story.runs_short(higher)
-  expect found.demand.changes.map(change => (change.day, change.quantity)) == story.changes()
+  expect_story_matches(story.written(supplier_ends, manufacturer_ends).assessment(), story)
+}
+
+fn year_ends(edit rng: random.Rng) -> List<YearEnd> {
+  List.filled_by(rng.below(4), _ => {
+    amount = Pieces(rng.below(10))
+    styles: List<Style> = [:closing, :stated(amount), :separate(amount, Pieces(rng.below(10)))]
+    YearEnd { day: NearDay(rng.below(today + 4)), style: styles[rng.below(3)] }
+  })
+}
+
+test "rolling releases are followed as the model says" (seed: u64) {
+  var rng = random.new(seed)
+  for _ in 0..5 {
+    story = Story {
+      history: history.busy(edit rng),
+      plans: plans.rolling(edit rng),
+      no_change_days: Period(rng.below(10)),
+      promised_on: PastDay(rng.below(today + 1)),
+      promises_counted_on: [none; 6],
+      promises: arrays.map([0; 6], _ => Pieces(rng.below(10))),
+    }
+
+    expect_story_matches(
+      story.written(year_ends(edit rng), year_ends(edit rng)).assessment(),
+      story,
+    )
+  }
 }
 
 test "resets change nothing in any exported table" (
