@@ -108,10 +108,26 @@ fn Entry.new(line: Delivery, transit: Transit, last_overcount: Day) -> Entry {
   Entry { kind: :supplier_added, day: max(day, last_overcount), pieces, confirmable: pieces }
 }
 
+spec fn stand_for(entries: [Entry], lines: [Delivery], today: Day) -> Bool {
+  pieces_of(entries, :missing) == missing(lines, today)
+    and pieces_of(entries, :supplier_added) == supplier_added(lines)
+    and pieces_of(entries, :supplier_took_off) == supplier_took_off(lines)
+    and pieces_of(entries, :manufacturer_took_off) == manufacturer_took_off(lines)
+}
+
 // Leaves out what's in transit.
 fn entries_by_date(differences: [Delivery], transit: Transit, today: Day) -> List<Entry> {
+  claim stand_for(result, differences, today)
+  claim every day: Day { recount_limit(result, day) == recountable(differences, day) }
+  claim every i in 1..result.size { result[i - 1].day <= result[i].day }
+
   var entries = List<Entry>(), last_overcount = Int.min_value()
-  for line in differences {
+  for at, line in differences {
+    invariant stand_for(entries, differences[..at], today)
+    invariant every day: Day {
+      recount_limit(entries, day) == recountable(differences[..at], day)
+    }
+
     if line.status(today) is :in_transit { continue }
     entry = Entry(line, transit, last_overcount)
     if line.status(today) is :counted_over { last_overcount = max(last_overcount, entry.day) }
@@ -122,14 +138,126 @@ fn entries_by_date(differences: [Delivery], transit: Transit, today: Day) -> Lis
   entries
 }
 
+// What's missing from shipments that aren't in transit. A surplus in one takes nothing off
+// another's.
+pub spec fn missing(lines: [Delivery], today: Day) -> Int {
+  lines.sum(line => if line.number is not none and line.status(today) != :in_transit {
+    max(line.shipped - line.received, 0)
+  } else {
+    0
+  })
+}
+
+// What a side's blank rows add to its total, and what they take off.
+pub spec fn supplier_added(lines: [Delivery]) -> Int {
+  lines.sum(line => if line.number is none and line.due is not none {
+    max(line.shipped - line.received, 0)
+  } else {
+    0
+  })
+}
+
+pub spec fn supplier_took_off(lines: [Delivery]) -> Int {
+  lines.sum(line => if line.number is none and line.due is not none {
+    max(line.received - line.shipped, 0)
+  } else {
+    0
+  })
+}
+
+pub spec fn manufacturer_took_off(lines: [Delivery]) -> Int {
+  lines.sum(line => if line.number is none and line.due is none {
+    max(line.shipped - line.received, 0)
+  } else {
+    0
+  })
+}
+
+// A limit on the manufacturer's recounts, for any `day`. Those up to that day can only be of the
+// partly received shipments that had left by then, and the rest need a later blank row.
+pub spec fn recountable(lines: [Delivery], day: Day) -> Int {
+  lines.sum(line => if line.day <= day {
+    if line.number is not none and line.receipt_count != 0 {
+      max(line.shipped - line.received, 0)
+    } else {
+      0
+    }
+  } else {
+    if line.number is none and line.due is none { max(line.received - line.shipped, 0) } else { 0 }
+  })
+}
+
+// Missing goods stay in doubt unless the supplier writes them off, or the manufacturer recounts
+// their shipment. No numbered receipt of anything else helps, and nor does a return that both sides
+// booked.
+pub spec fn still_missing(lines: [Delivery], today: Day, day: Day) -> Int {
+  written_off = max(supplier_took_off(lines) - manufacturer_took_off(lines), 0)
+  missing(lines, today) - written_off - recountable(lines, day)
+}
+
 // Returns what the supplier counts as having arrived, and the manufacturer's books don't bear out.
 pub fn in_doubt(differences: [Delivery], transit: Transit, today: Day) -> Pieces {
+  claim every day: Day { result >= still_missing(differences, today, day) }
+
+  // Nothing is in doubt but missing goods, and the blank rows that put the supplier ahead.
+  claim result
+    <= missing(differences, today)
+      + supplier_added(differences)
+      + max(manufacturer_took_off(differences) - supplier_took_off(differences), 0)
+
   left_in_doubt(entries_by_date(differences, transit, today))
 }
 
+spec fn pieces_of(entries: [Entry], kind: Kind) -> Int {
+  entries.sum(entry => if entry.kind == kind { entry.pieces } else { 0 })
+}
+
+spec fn recount_limit(entries: [Entry], day: Day) -> Int {
+  entries.sum(entry => if entry.day <= day {
+    if entry.kind is :missing { entry.confirmable } else { 0 }
+  } else {
+    if entry.kind is :manufacturer_added { entry.pieces } else { 0 }
+  })
+}
+
 fn left_in_doubt(entries: [Entry]) -> Pieces {
+  proved require every i in 1..entries.size { entries[i - 1].day <= entries[i].day }
+  claim every day: Day {
+    result
+      >= pieces_of(entries, :missing)
+        - recount_limit(entries, day)
+        - max(
+          pieces_of(entries, :supplier_took_off) - pieces_of(entries, :manufacturer_took_off),
+          0,
+        )
+  }
+
+  claim result
+    <= pieces_of(entries, :missing)
+      + pieces_of(entries, :supplier_added)
+      + max(pieces_of(entries, :manufacturer_took_off) - pieces_of(entries, :supplier_took_off), 0)
+
   var supplier = Position {}, manufacturer = Position {}
-  for Entry { kind, pieces, confirmable, .. } in entries {
+  for at, Entry { kind, pieces, confirmable, .. } in entries {
+    invariant supplier.extra + supplier.conceded + manufacturer.conceded
+      == pieces_of(entries[..at], :missing) + supplier.raised
+    invariant supplier.raised == pieces_of(entries[..at], :supplier_added)
+    invariant supplier.conceded <= supplier.raised
+    invariant supplier.withdrawn
+        + supplier.returned
+        - manufacturer.withdrawn
+        - manufacturer.returned
+      == pieces_of(entries[..at], :supplier_took_off)
+        - pieces_of(entries[..at], :manufacturer_took_off)
+    invariant supplier.withdrawn + supplier.returned == 0
+      or manufacturer.withdrawn + manufacturer.returned == 0
+    invariant every day: Day {
+      supplier.conceded
+          + manufacturer.conceded
+          + (if at == 0 or entries[at - 1].day <= day { supplier.confirmable } else { 0 })
+        <= supplier.raised + recount_limit(entries[..at], day)
+    }
+
     match kind {
       :missing => supplier.add(pieces, confirmable)
       :surplus => manufacturer.add(pieces, confirmable)

@@ -30,6 +30,12 @@ pub fn Supply.new(books: Reconciliation, promises: Schedule, today: Day) -> Supp
     result.surely_arrived + coming(result, day) <= max(books.shipped, promises.total_by(day))
   }
 
+  // No receipt makes up for goods that are missing from another shipment.
+  claim every day: Day {
+    result.surely_arrived + disputes.still_missing(books.differences, today, day)
+      <= books.shipped - reconcile.in_transit(books.differences, today)
+  }
+
   claim result.surely_arrived <= books.received
   claim result.shipped == books.shipped
   claim result.surely_arrived <= result.maybe_arrived
@@ -39,13 +45,14 @@ pub fn Supply.new(books: Reconciliation, promises: Schedule, today: Day) -> Supp
 
   moving = books.differences.filter(each => each.status(today) is :in_transit)
   in_transit = moving.sum(each => each.shipped)
+  prove in_transit == reconcile.in_transit(books.differences, today)
   transit = Transit { quantity: in_transit, first_left: moving.map(each => each.day).min() }
 
   held_back = min(books.differences.sum(each => transit.suspect(each)), in_transit)
   by_manufacturer = books.received - held_back
   by_supplier = books.shipped - in_transit
   confirmed = by_supplier - in_doubt(books.differences, transit, today)
-  Supply {
+  supply = Supply {
     surely_arrived: min(by_manufacturer, confirmed),
     maybe_arrived: max(by_manufacturer, by_supplier),
     held_back,
@@ -57,6 +64,14 @@ pub fn Supply.new(books: Reconciliation, promises: Schedule, today: Day) -> Supp
     // A promise that was missed only comes with the next one, whose running total includes it.
     open_promises: Schedule { points: promises.points.filter(point => point.day >= today) },
   }
+
+  prove every day: Day { supply.open_promises.total_by(day) <= promises.total_by(day) }
+  prove every day: Day {
+    supply.in_transit.sum(arrival => if arrival.day <= day { arrival.quantity } else { 0 })
+      <= in_transit
+  }
+
+  supply
 }
 
 pub fn Supply.in_transit_by(self, day: Day) -> Quantity {
