@@ -245,9 +245,29 @@ fn SideRows.count(self) -> Count {
 
 // Returns a booking for each row of the book, with the quantity by which its total rose.
 fn SideRows.bookings(self) -> List<Booking> {
+  // Up to each row, the quantities add up to its total and all that had been reset before its day.
+  claim if succeeds {
+    result.size == @book.size and every i, row in @book {
+      result[i].number == row.number
+        and result[i].day == row.day
+        and result[..i + 1].sum(each => each.quantity)
+          == row.total + resets.off_deliveries(@count().deductions, row.day)
+    }
+  }
+
   count = @count()
   var bookings = List<Booking>(), previous: Quantity = 0
-  for row in @book {
+  for at, row in @book {
+    invariant bookings.size == at and previous == bookings.sum(each => each.quantity)
+    invariant every i in 0..at {
+      bookings[i].number == @book[i].number and bookings[i].day == @book[i].day
+    }
+
+    invariant every i in 0..at {
+      bookings[..i + 1].sum(each => each.quantity)
+        == @book[i].total + resets.off_deliveries(count.deductions, @book[i].day)
+    }
+
     total = count.delivered(row.total, row.day)
     if total < previous and row.number is not none {
       fail row.source.problem(
@@ -266,18 +286,31 @@ fn SideRows.releases(self, today: Day) -> List<Release> {
   count = @count()
   var releases = List<Release>()
   for rows in @schedule.chunks_by(row => row.issued) {
-    var points = List<Point>()
-    for row in rows {
-      @check_count_is_known(row, today)
-      point = Point { day: row.day, total: count.scheduled(row.total, row.counted_on) }
-      check_follows(point, points.last(), row.source)
-      points.push(point)
-    }
-
-    releases.push(Release { issued: rows[0].issued, schedule: Schedule { points } })
+    releases.push(Release { issued: rows[0].issued, schedule: @converted(rows, count, today) })
   }
 
   releases
+}
+
+fn SideRows.converted(self, rows: [ScheduleRow], count: Count, today: Day) -> Schedule {
+  // Each row gets back all that had been reset before the day that it's counted on.
+  claim if succeeds {
+    result.points.size == rows.size and every i, row in rows {
+      result.points[i].day == row.day
+        and result.points[i].total
+          == row.total + resets.off_schedule(count.deductions, row.counted_on)
+    }
+  }
+
+  var points = List<Point>()
+  for row in rows {
+    @check_count_is_known(row, today)
+    point = Point { day: row.day, total: count.scheduled(row.total, row.counted_on) }
+    check_follows(point, points.last(), row.source)
+    points.push(point)
+  }
+
+  Schedule { points }
 }
 
 // Until a year has ended, the books can't say what its reset will take off.
