@@ -48,6 +48,10 @@ type PartRows {
 type Catalog { parts: Map<Text, PartRows> = Map() }
 
 pub fn load(sheets: Sheets, today: Day) -> List<Part> {
+  claim if succeeds {
+    every part in result { reconcile.has_distinct_numbers(part.shipments) }
+  }
+
   calendar = read_calendar(sheets)
   var catalog = Catalog {}
   catalog.add_parts(sheets)
@@ -185,6 +189,8 @@ fn PartRows.side(self, side: Side) -> edit SideRows {
 }
 
 fn build_part(edit rows: PartRows, calendar: Calendar, today: Day) -> Part {
+  claim if succeeds { reconcile.has_distinct_numbers(result.shipments) }
+
   later_rows = rows.manufacturer.keep_until(today) + rows.supplier.keep_until(today)
   PartRows { terms, manufacturer, supplier } = rows
   check_numbers(supplier.book)
@@ -226,10 +232,23 @@ fn SideRows.keep_until(edit self, today: Day) -> Int {
   size - @book.size - @schedule.size
 }
 
+spec fn are_distinct(rows: [BookRow]) -> Bool {
+  every i in 0..rows.size {
+    every j in 0..i { rows[i].number is none or rows[i].number != rows[j].number }
+  }
+}
+
 // A shipment that was listed twice would be in transit twice.
 fn check_numbers(shipments: [BookRow]) {
+  claim if succeeds { are_distinct(shipments) }
+
   var lines = Map<Text, Int>()
-  for row in shipments {
+  for at, row in shipments {
+    invariant are_distinct(shipments[..at])
+    invariant every i in 0..at {
+      if shipments[i].number is some(key) { lines.has(key) }
+    }
+
     number = row.number else continue
     if lines.get(number) is some(line) {
       fail row.source.problem("the shipment \"{number}\" is also on line {line}")

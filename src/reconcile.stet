@@ -58,7 +58,7 @@ pub data Reconciliation {
 
 pub fn Reconciliation.agreed_total(self) -> Quantity { @agreement?.total else 0 }
 
-spec fn has_distinct_numbers(shipments: [Shipment]) -> Bool {
+pub spec fn has_distinct_numbers(shipments: [Shipment]) -> Bool {
   every i in 0..shipments.size {
     every j in 0..i {
       shipments[i].booking.number is none
@@ -73,16 +73,45 @@ spec fn is_on_its_way(shipment: Shipment, receipts: [Booking], today: Day) -> Bo
     and every receipt in receipts { receipt.number != shipment.booking.number }
 }
 
-spec fn on_its_way(shipments: [Shipment], receipts: [Booking], today: Day) -> Int {
-  shipments.sum(each => if is_on_its_way(each, receipts, today) {
+// What's on its way today, and due by `day`.
+pub spec fn on_its_way(shipments: [Shipment], receipts: [Booking], today: Day, day: Day) -> Int {
+  shipments.sum(each => if is_on_its_way(each, receipts, today) and each.due <= day {
     each.booking.quantity
   } else {
     0
   })
 }
 
+pub spec fn in_transit_by(deliveries: [Delivery], today: Day, day: Day) -> Int {
+  deliveries.sum(
+    each => if each.status(today) is :in_transit and each.due is some(due) and due <= day {
+      each.shipped
+    } else {
+      0
+    }
+  )
+}
+
 pub spec fn in_transit(deliveries: [Delivery], today: Day) -> Int {
   deliveries.sum(each => if each.status(today) is :in_transit { each.shipped } else { 0 })
+}
+
+spec fn received_as(number: Text?, receipts: [Booking]) -> Int {
+  receipts.sum(receipt => if receipt.number == number { receipt.quantity } else { 0 })
+}
+
+spec fn is_listed_if_it_differs(
+  shipment: Shipment,
+  receipts: [Booking],
+  differences: [Delivery],
+) -> Bool {
+  number = shipment.booking.number
+  received = received_as(number, receipts)
+  number is none or received == shipment.booking.quantity or any each in differences {
+    each.number == number
+      and each.shipped == shipment.booking.quantity
+      and each.received == received
+  }
 }
 
 // Both books are in the order that they were written, and no two shipments have the same number.
@@ -94,25 +123,48 @@ pub fn reconcile(shipments: [Shipment], receipts: [Booking], today: Day) -> Reco
   claim result.differences.sum(each => each.shipped - each.received)
     == result.shipped - result.received
 
-  // What's in transit is each shipment that's on its way, once, and nothing else.
+  // What's in transit is each shipment that's on its way, once, on its due date, and nothing else.
   claim if has_distinct_numbers(shipments) {
-    in_transit(result.differences, today) == on_its_way(shipments, receipts, today)
+    every day: Day {
+      in_transit_by(result.differences, today, day) == on_its_way(shipments, receipts, today, day)
+    }
+  }
+
+  // Each shipment after the agreement that the sides count differently is listed, with both counts.
+  claim if has_distinct_numbers(shipments) {
+    every place, shipment in shipments {
+      if place > (result.agreement?.shipment.place else -1) {
+        is_listed_if_it_differs(shipment, receipts, result.differences)
+      }
+    }
   }
 
   var deliveries = pair_up(shipments, receipts)
   spec paired = deliveries
-  prove if has_distinct_numbers(shipments) {
-    in_transit(paired, today) == on_its_way(shipments, receipts, today)
+  prove every day: Day {
+    if has_distinct_numbers(shipments) {
+      in_transit_by(paired, today, day) == on_its_way(shipments, receipts, today, day)
+    }
   } by {
-    same_goods_in_transit(paired[..shipments.size], shipments, receipts, today)
-    prove in_transit(paired[shipments.size..], today) == 0
+    if has_distinct_numbers(shipments) {
+      same_goods_in_transit(paired[..shipments.size], shipments, receipts, today, day)
+    }
+
+    prove in_transit_by(paired[shipments.size..], today, day) == 0
   }
 
   deliveries.sort_by(delivery => delivery.place)
   settled = count_settled(deliveries, today)
-  prove in_transit(deliveries, today) == in_transit(paired, today)
-  prove in_transit(deliveries[..settled], today) == 0
-  prove in_transit(deliveries[settled..], today) == in_transit(deliveries, today)
+  prove every day: Day {
+    in_transit_by(deliveries[settled..], today, day) == in_transit_by(paired, today, day)
+  } by {
+    prove in_transit_by(deliveries, today, day) == in_transit_by(paired, today, day)
+    prove in_transit_by(deliveries[..settled], today, day) == 0
+  }
+
+  prove every i in 0..shipments.size {
+    if settled == 0 or i > deliveries[settled - 1].place { deliveries[settled..].has(paired[i]) }
+  }
 
   total = deliveries[..settled].sum(delivery => delivery.shipped)
   Reconciliation {
@@ -140,22 +192,27 @@ spec fn knows_receipts(delivery: Delivery, receipts: [Booking]) -> Bool {
       == every receipt in receipts { receipt.number != delivery.number }
 }
 
+spec fn adds_up_receipts(delivery: Delivery, receipts: [Booking]) -> Bool {
+  delivery.number is none or delivery.received == received_as(delivery.number, receipts)
+}
+
 proof fn same_goods_in_transit(
   deliveries: [Delivery],
   shipments: [Shipment],
   receipts: [Booking],
   today: Day,
+  day: Day,
 ) {
   require deliveries.size == shipments.size
   require every i in 0..shipments.size {
     stands_for(deliveries[i], shipments[i]) and knows_receipts(deliveries[i], receipts)
   }
 
-  claim in_transit(deliveries, today) == on_its_way(shipments, receipts, today)
+  claim in_transit_by(deliveries, today, day) == on_its_way(shipments, receipts, today, day)
 
   last = shipments.size - 1
   if last >= 0 {
-    same_goods_in_transit(deliveries[..last], shipments[..last], receipts, today)
+    same_goods_in_transit(deliveries[..last], shipments[..last], receipts, today, day)
   }
 }
 
@@ -169,6 +226,11 @@ fn pair_up(shipments: [Shipment], receipts: [Booking]) -> List<Delivery> {
   claim every i in 0..shipments.size { stands_for(result[i], shipments[i]) }
   claim if has_distinct_numbers(shipments) {
     every i in 0..shipments.size { knows_receipts(result[i], receipts) }
+  }
+
+  claim every i in 0..shipments.size { result[i].place == i }
+  claim if has_distinct_numbers(shipments) {
+    every i in 0..shipments.size { adds_up_receipts(result[i], receipts) }
   }
 
   var deliveries = List<Delivery>(), places = Map<Text, Size>()
@@ -188,6 +250,10 @@ fn pair_up(shipments: [Shipment], receipts: [Booking]) -> List<Delivery> {
     invariant every i in 0..shipments.size { stands_for(deliveries[i], shipments[i]) }
     invariant if has_distinct_numbers(shipments) {
       every i in 0..shipments.size { knows_receipts(deliveries[i], receipts[..at]) }
+    }
+
+    invariant if has_distinct_numbers(shipments) {
+      every i in 0..shipments.size { adds_up_receipts(deliveries[i], receipts[..at]) }
     }
 
     if receipt.number is some(number) and places.get(number) is some(place) {
