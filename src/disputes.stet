@@ -52,9 +52,26 @@ fn Position.take_off(edit self, edit other: Position, pieces: Pieces) {
 // The shipments in transit, taken together.
 pub data Transit { quantity: Pieces, first_left: Day? }
 
+pub fn Transit.new(differences: [Delivery], today: Day) -> Transit {
+  claim result.quantity == reconcile.in_transit(differences, today)
+
+  moving = differences.filter(each => each.status(today) is :in_transit)
+  Transit {
+    quantity: moving.sum(each => each.shipped),
+    first_left: moving.map(each => each.day).min(),
+  }
+}
+
+pub fn Transit.held_back(self, differences: [Delivery]) -> Pieces {
+  claim result <= @quantity
+  claim if every line in differences { line.received <= line.shipped } { result == 0 }
+
+  min(differences.sum(line => @suspect(line)), @quantity)
+}
+
 // What a line received beyond the supplier's books, since the first shipment in transit left. It
 // may be such a shipment, booked under a wrong number or none.
-pub fn Transit.suspect(self, line: Delivery) -> Pieces {
+fn Transit.suspect(self, line: Delivery) -> Pieces {
   if @first_left is some(left) and line.last_received is some(day) and day >= left {
     min(max(-line.gap(), 0), @quantity)
   } else {
@@ -195,6 +212,12 @@ pub spec fn still_missing(lines: [Delivery], today: Day, day: Day) -> Int {
   missing(lines, today) - written_off - recountable(lines, day)
 }
 
+pub spec fn only_in_transit(lines: [Delivery], today: Day) -> Bool {
+  every line in lines {
+    line.status(today) is :in_transit and line.received == 0 and line.shipped >= 0
+  }
+}
+
 // Returns what the supplier counts as having arrived, and the manufacturer's books don't bear out.
 pub fn in_doubt(differences: [Delivery], transit: Transit, today: Day) -> Pieces {
   claim every day: Day { result >= still_missing(differences, today, day) }
@@ -204,6 +227,7 @@ pub fn in_doubt(differences: [Delivery], transit: Transit, today: Day) -> Pieces
     <= missing(differences, today)
       + supplier_added(differences)
       + max(manufacturer_took_off(differences) - supplier_took_off(differences), 0)
+  claim if only_in_transit(differences, today) { result == 0 }
 
   left_in_doubt(entries_by_date(differences, transit, today))
 }

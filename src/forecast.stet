@@ -1,8 +1,8 @@
 // Works out what the manufacturer will have by each day, and when that first falls short.
 
 import ./calendar { Day }
-import ./disputes { Transit, in_doubt }
-import ./reconcile { Reconciliation }
+import ./disputes { Transit, in_doubt, only_in_transit }
+import ./reconcile { Delivery, Reconciliation }
 import ./schedule { Quantity, Schedule }
 
 pub data Arrival { day: Day, quantity: Quantity } where quantity >= 0
@@ -17,12 +17,29 @@ pub data Supply {
   open_promises: Schedule,  // Those whose day hasn't passed.
 }
 
+// What's promised by `day` beyond what has been shipped. It takes a promise that hasn't been
+// missed.
+pub spec fn promised(promises: Schedule, shipped: Int, today: Day, day: Day) -> Int {
+  if any point in promises.points { today <= point.day <= day } {
+    max(promises.total_by(day) - shipped, 0)
+  } else {
+    0
+  }
+}
+
 // `promises` is dated by the day on which each is assumed to arrive.
 pub fn Supply.new(books: Reconciliation, promises: Schedule, today: Day) -> Supply {
   // Each shipment in transit is counted, and none of it is also counted as having arrived.
   claim result.in_transit.sum(each => each.quantity)
     == reconcile.in_transit(books.differences, today)
   claim result.surely_arrived + result.in_transit.sum(each => each.quantity) <= books.shipped
+
+  // What's coming is each shipment in transit when it's due, and the rest of each open promise.
+  claim every day: Day {
+    coming(result, day)
+      == reconcile.in_transit_by(books.differences, today, day)
+        + promised(promises, books.shipped, today, day)
+  }
 
   // We never count on more than the supplier has shipped, or has promised by that day. If a
   // shipment were counted both in transit and as a promise, we would.
@@ -36,42 +53,80 @@ pub fn Supply.new(books: Reconciliation, promises: Schedule, today: Day) -> Supp
       <= books.shipped - reconcile.in_transit(books.differences, today)
   }
 
+  // Goods in transit alone put nothing in doubt.
+  claim if only_in_transit(books.differences, today) {
+    result.held_back == 0
+      and result.surely_arrived
+        == min(books.received, books.shipped - reconcile.in_transit(books.differences, today))
+  }
+
   claim result.surely_arrived <= books.received
+  claim 0 <= result.held_back <= reconcile.in_transit(books.differences, today)
+  claim result.maybe_arrived == max(
+    books.received - result.held_back,
+    books.shipped - reconcile.in_transit(books.differences, today),
+  )
   claim result.shipped == books.shipped
   claim result.surely_arrived <= result.maybe_arrived
   claim every point in result.open_promises.points {
     promises.points.has(point) and point.day >= today
   }
 
-  moving = books.differences.filter(each => each.status(today) is :in_transit)
-  in_transit = moving.sum(each => each.shipped)
-  prove in_transit == reconcile.in_transit(books.differences, today)
-  transit = Transit { quantity: in_transit, first_left: moving.map(each => each.day).min() }
-
-  held_back = min(books.differences.sum(each => transit.suspect(each)), in_transit)
+  transit = Transit(books.differences, today)
+  held_back = transit.held_back(books.differences)
   by_manufacturer = books.received - held_back
-  by_supplier = books.shipped - in_transit
+  by_supplier = books.shipped - transit.quantity
   confirmed = by_supplier - in_doubt(books.differences, transit, today)
   supply = Supply {
     surely_arrived: min(by_manufacturer, confirmed),
     maybe_arrived: max(by_manufacturer, by_supplier),
     held_back,
-    in_transit: moving.map(each => Arrival {
-      day: each.due else panic("a shipment in transit has a due date"),
-      quantity: each.shipped,
-    }),
+    in_transit: arrivals(books.differences, today),
     shipped: books.shipped,
     // A promise that was missed only comes with the next one, whose running total includes it.
     open_promises: Schedule { points: promises.points.filter(point => point.day >= today) },
   }
 
   prove every day: Day { supply.open_promises.total_by(day) <= promises.total_by(day) }
-  prove every day: Day {
-    supply.in_transit.sum(arrival => if arrival.day <= day { arrival.quantity } else { 0 })
-      <= in_transit
+  prove every day: Day { due_by(supply.in_transit, day) <= transit.quantity }
+  proof open_promises_keep_their_totals(promises, supply.open_promises, today)
+  supply
+}
+
+fn arrivals(differences: [Delivery], today: Day) -> List<Arrival> {
+  claim result.sum(each => each.quantity) == reconcile.in_transit(differences, today)
+  claim every day: Day {
+    due_by(result, day) == reconcile.in_transit_by(differences, today, day)
   }
 
-  supply
+  var found = List<Arrival>()
+  for at, line in differences {
+    invariant found.sum(each => each.quantity) == reconcile.in_transit(differences[..at], today)
+    invariant every day: Day {
+      due_by(found, day) == reconcile.in_transit_by(differences[..at], today, day)
+    }
+
+    if line.status(today) is not :in_transit { continue }
+    due = line.due else panic("a shipment in transit has a due date")
+    found.push(Arrival { day: due, quantity: line.shipped })
+  }
+
+  found
+}
+
+spec fn due_by(in_transit: [Arrival], day: Day) -> Int {
+  in_transit.sum(arrival => if arrival.day <= day { arrival.quantity } else { 0 })
+}
+
+proof fn open_promises_keep_their_totals(promises: Schedule, open: Schedule, today: Day) {
+  require open.points == promises.points.filter(point => point.day >= today)
+  claim every day: Day {
+    open.has_begun(day) == any point in promises.points { today <= point.day <= day }
+  }
+
+  claim every day: Day {
+    if open.has_begun(day) { open.total_by(day) == promises.total_by(day) }
+  }
 }
 
 pub fn Supply.in_transit_by(self, day: Day) -> Quantity {
@@ -92,8 +147,8 @@ pub fn Supply.coming_by(self, day: Day) -> Quantity {
   @in_transit_by(day) + @still_promised_by(day)
 }
 
-spec fn coming(supply: Supply, day: Day) -> Int {
-  supply.in_transit.sum(arrival => if arrival.day <= day { arrival.quantity } else { 0 })
+pub spec fn coming(supply: Supply, day: Day) -> Int {
+  due_by(supply.in_transit, day)
     + if supply.open_promises.has_begun(day) {
       max(supply.open_promises.total_by(day) - supply.shipped, 0)
     } else {

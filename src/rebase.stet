@@ -2,6 +2,7 @@
 
 import ./assess { Assessment }
 import ./calendar { Day }
+import ./forecast { coming }
 import ./schedule { Quantity, Schedule }
 
 // A schedule's total is none before its first line.
@@ -9,6 +10,16 @@ pub data Line { day: Day, required: Quantity?, promised: Quantity?, expected: Qu
 
 // Returns a line for today, and for each later day on which something is due.
 pub fn rebase(assessment: Assessment) -> List<Line> {
+  // Both sides lose the same agreed total, so rebasing moves no day's balance.
+  claim every line in result {
+    if line.required is some(required) {
+      line.expected - required
+        == assessment.supply.surely_arrived
+          + coming(assessment.supply, line.day)
+          - assessment.demand.schedule.total_by(line.day)
+    }
+  }
+
   Assessment { part, today, books, demand, supply, .. } = assessment
   var days = (demand.schedule.points + part.promises.points).map(point => point.day)
   days.append(supply.in_transit.map(arrival => arrival.day))
