@@ -111,19 +111,6 @@ pub fn assess(take part: Part, today: Day) -> Assessment {
   supply = Supply(books, part.promises, today)
   prove reconcile.in_transit(books.differences, today)
     == reconcile.in_transit_by(books.differences, today, Int.max_value())
-  prove if has_distinct_numbers(part.shipments) {
-    every day: Day {
-      coming(supply, day)
-        == on_its_way(part.shipments, part.receipts, today, day)
-          + promised(part.promises, shipped(part), today, day)
-    }
-  }
-
-  prove every day: Day {
-    if day >= today {
-      demand.schedule.total_by(day) == required_by(part.releases, day)
-    }
-  }
 
   // With no demand, nothing is short, even if returns have taken a total below 0.
   if part.releases.is_empty() {

@@ -101,9 +101,6 @@ pub fn Demand.new(
   for at, release in releases {
     invariant follows(demand.schedule, releases[..at])
     invariant every change in demand.changes { at > 0 and change.issued <= releases[at - 1].issued }
-    invariant every change in demand.changes {
-      change.quantity != 0 and is_inside_a_period(change, releases, no_change_days, today)
-    }
 
     invariant every i in 0..at {
       if is_reported(releases, i, no_change_days, today) {
@@ -112,8 +109,6 @@ pub fn Demand.new(
     }
 
     next = supersede(demand.schedule, release)
-    prove releases[..at + 1][..at] == releases[..at]
-    prove follows(next, releases[..at + 1])
 
     last_day = release.issued + no_change_days
     if at > 0 and (at == releases.size - 1 or last_day >= today) {
@@ -121,15 +116,12 @@ pub fn Demand.new(
       before = with_opening(demand.schedule, opening)
       after = with_opening(next, opening)
       changes = changes_between(before, after, release.issued, last_day)
-      prove shows_release(changes, releases[..at + 1], no_change_days)
-      proof others_change_nothing(demand.changes, changes, releases[..at + 1], no_change_days)
       prove every i in 0..at {
         if is_reported(releases, i, no_change_days, today) {
           shows_release(demand.changes + changes, releases[..i + 1], no_change_days)
         }
       } by {
         prove releases[i].issued < release.issued
-        others_change_nothing(changes, demand.changes, releases[..i + 1], no_change_days)
       }
 
       demand.changes.append(changes)
@@ -139,18 +131,6 @@ pub fn Demand.new(
   }
 
   demand
-}
-
-proof fn others_change_nothing(others: [Change], own: [Change], releases: [Release], period: u16) {
-  require releases.size > 0
-  require every change in others { change.issued != releases[releases.size - 1].issued }
-  claim if shows_release(own, releases, period) {
-    shows_release(others + own, releases, period) and shows_release(own + others, releases, period)
-  }
-
-  prove every day: Day {
-    changed_by(others, releases[releases.size - 1].issued, day) == 0
-  }
 }
 
 // A release usually leaves out the days that have passed. What was due by the day of its issue

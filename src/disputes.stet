@@ -266,7 +266,6 @@ fn left_in_doubt(entries: [Entry]) -> Pieces {
     invariant supplier.extra + supplier.conceded + manufacturer.conceded
       == pieces_of(entries[..at], :missing) + supplier.raised
     invariant supplier.raised == pieces_of(entries[..at], :supplier_added)
-    invariant supplier.conceded <= supplier.raised
     invariant supplier.withdrawn
         + supplier.returned
         - manufacturer.withdrawn

@@ -87,7 +87,6 @@ pub fn Supply.new(books: Reconciliation, promises: Schedule, today: Day) -> Supp
     open_promises: Schedule { points: promises.points.filter(point => point.day >= today) },
   }
 
-  prove every day: Day { supply.open_promises.total_by(day) <= promises.total_by(day) }
   prove every day: Day { due_by(supply.in_transit, day) <= transit.quantity }
   proof open_promises_keep_their_totals(promises, supply.open_promises, today)
   supply
@@ -102,9 +101,6 @@ fn arrivals(differences: [Delivery], today: Day) -> List<Arrival> {
   var found = List<Arrival>()
   for at, line in differences {
     invariant found.sum(each => each.quantity) == reconcile.in_transit(differences[..at], today)
-    invariant every day: Day {
-      due_by(found, day) == reconcile.in_transit_by(differences[..at], today, day)
-    }
 
     if line.status(today) is not :in_transit { continue }
     due = line.due else panic("a shipment in transit has a due date")

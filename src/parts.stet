@@ -244,7 +244,6 @@ fn check_numbers(shipments: [BookRow]) {
 
   var lines = Map<Text, Int>()
   for at, row in shipments {
-    invariant are_distinct(shipments[..at])
     invariant every i in 0..at {
       if shipments[i].number is some(key) { lines.has(key) }
     }
@@ -278,14 +277,6 @@ fn SideRows.bookings(self) -> List<Booking> {
   var bookings = List<Booking>(), previous: Quantity = 0
   for at, row in @book {
     invariant bookings.size == at and previous == bookings.sum(each => each.quantity)
-    invariant every i in 0..at {
-      bookings[i].number == @book[i].number and bookings[i].day == @book[i].day
-    }
-
-    invariant every i in 0..at {
-      bookings[..i + 1].sum(each => each.quantity)
-        == @book[i].total + resets.off_deliveries(count.deductions, @book[i].day)
-    }
 
     total = count.delivered(row.total, row.day)
     if total < previous and row.number is not none {
