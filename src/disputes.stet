@@ -205,8 +205,7 @@ pub spec fn recountable(lines: [Delivery], day: Day) -> Int {
 }
 
 // Missing goods stay in doubt unless the supplier writes them off, or the manufacturer recounts
-// their shipment. No numbered receipt of anything else helps, and nor does a return that both sides
-// booked.
+// their shipment. No other receipt helps, and nor does a return that both sides booked.
 pub spec fn still_missing(lines: [Delivery], today: Day, day: Day) -> Int {
   written_off = max(supplier_took_off(lines) - manufacturer_took_off(lines), 0)
   missing(lines, today) - written_off - recountable(lines, day)

@@ -111,6 +111,8 @@ spec fn is_listed_if_it_differs(
     each.number == number
       and each.shipped == shipment.booking.quantity
       and each.received == received
+      and each.day == shipment.booking.day
+      and knows_receipts(each, receipts)
   }
 }
 
@@ -181,6 +183,7 @@ pub fn reconcile(shipments: [Shipment], receipts: [Booking], today: Day) -> Reco
 
 spec fn stands_for(delivery: Delivery, shipment: Shipment) -> Bool {
   delivery.number == shipment.booking.number
+    and delivery.day == shipment.booking.day
     and delivery.due == shipment.due
     and delivery.shipped == shipment.booking.quantity
     and delivery.receipt_count >= 0

@@ -28,5 +28,7 @@ pub fn Schedule.total_by(self, day: Day) -> Quantity {
 
 // Returns false before the first line, where a total of 0 only means that nothing is known.
 pub fn Schedule.has_begun(self, day: Day) -> Bool {
+  claim result == any point in @points { point.day <= day }
+
   @points.first() is some(first) and first.day <= day
 }
