@@ -293,3 +293,19 @@ test "returns that take a total below 0 are neither a promise nor demand" {
   expect Rows { ..rows, demand: "P,2027-01-04,2027-01-08,10," }.assessment().shortage?.quantity
     == 40
 }
+
+test "the soonest shortage is listed first, and changed demand before the parts that are fine" {
+  rows = Rows {
+    parts: ["fine", "changed", "later", "sooner"].map(part => "{part},2026-01-01,3,7\n").join(""),
+    demand: """
+      changed,2027-01-04,2027-01-12,5,
+      changed,2027-01-08,2027-01-12,0,
+      later,2027-01-08,2027-01-13,5,
+      sooner,2027-01-08,2027-01-12,5,
+      """,
+  }
+
+  day = date(today).day_number()
+  expect assess_all(parts.load(rows.sheets(), day), day).map(each => each.part.name)
+    == ["sooner", "later", "changed", "fine"]
+}

@@ -40,6 +40,18 @@ test "a release may restart at a coming year end, if the amount is known" {
     == "promises 3: the coming reset on 2027-01-31 needs an amount in resets.csv"
 }
 
+test "a reset on the day of the report hasn't happened yet" {
+  rows = Rows {
+    shipments: "P,A,2027-01-04,5,",
+    receipts: "P,A,2027-01-07,5",
+    resets: "supplier,2027-01-08,,,\nmanufacturer,2027-01-08,,,",
+  }
+
+  expect (part(rows).reset_from_shipped, part(rows).reset_from_received) == (0, 0)
+  expect refusal(Rows { ..rows, demand: "P,2027-01-08,2027-01-12,5,2027-01-09" })
+    == "demand 2: the coming reset on 2027-01-08 needs an amount in resets.csv"
+}
+
 test "a shipment is due on a working day, unless it has a due date of its own" {
   shipments = "P,A,2027-01-06,1,\nP,B,2027-01-06,2,2027-01-10"
   expect part(Rows { shipments }).shipments.map(each => show_day(each.due))
@@ -67,6 +79,8 @@ test "rows that would lose or double a quantity are refused" {
     == `shipments 3: the shipment "A" is also on line 2`
   expect refusal(Rows { receipts: "P,A,2026-12-04,50\nP,B,2027-01-05,10" })
     .starts_with("receipts 3: the running total falls by 40;")
+  expect refusal(Rows { shipments: "P,A,2026-12-04,50,\nP,B,2027-01-07,49," })
+    .starts_with("shipments 3: the running total falls by 1;")
   expect refusal(Rows { demand: "P,2027-01-04,2027-01-12,5,\nP,2027-01-04,2027-01-13,4," })
     .starts_with("demand 3: the running total falls by 1;")
   expect refusal(Rows { demand: "P,2027-01-04,2027-01-12,-5," })

@@ -14,6 +14,7 @@ test "a reset that nobody listed is suspected" {
   expect warnings_for(rows) == [
     "The manufacturer has received 800 more than its whole schedule asks for. Is a reset missing?",
   ]
+  expect warnings_for(Rows { ..rows, demand: "P,2027-01-04,2027-01-12,900," }).is_empty()
 }
 
 test "a missed promise is named, and one that was shipped isn't" {
@@ -38,6 +39,9 @@ test "a shortage that's beyond the promises says so" {
   expect warnings_for(Rows { ..rows, promises: "P,2027-01-04,2027-W02,50," })
     == ["The supplier's promises end on 2027-01-15, before the shortage."]
   expect warnings_for(Rows { ..rows, promises: "P,2027-01-04,2027-W03,50," }).is_empty()
+
+  same_day = Rows { demand: "P,2027-01-04,2027-01-15,100,", promises: "P,2027-01-04,2027-W02,50," }
+  expect warnings_for(same_day).is_empty()
 }
 
 test "what isn't counted is mentioned" {
