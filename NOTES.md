@@ -28,6 +28,7 @@
 4. No part runs short before the date that I'm shown, and a disputed count never hides a shortage.
 5. Every piece of the gap between the two totals is explained, once.
 6. I see every change to demand inside the no-change period, and none that didn't happen.
+7. Since the last agreement, an unconfirmed receipt never makes up for goods that are missing elsewhere.
 
 ## Other rules
 
@@ -37,15 +38,16 @@
   is a counting disagreement, and isn't in transit.
 - A shipment with no `due` date is due `transit_days` calendar days after it left, or on the next
   working day. It's in transit through that day.
-- A receipt that the supplier's books don't confirm isn't in the lower count, so it can't make up for
-  goods that are missing elsewhere. If it came after a shipment in transit had left, it may be that
-  shipment, so up to the quantity in transit it isn't in the higher count either.
+- A receipt that the supplier's books don't confirm isn't in the lower count. If it came after a shipment
+  in transit had left, it may be that shipment, so up to the quantity in transit no correction confirms
+  it, and it isn't in the higher count either.
 - A blank row that adds to a total is in the lower count as far as the other side counts those pieces
   too: in a blank row of its own, in a miscounted shipment that had left by then, or in an earlier
   receipt with an unknown number. It never confirms a shipment that has no receipt, or the excess of one
   that was received more than once. What both sides add in blank rows counts once.
 - What both sides take off in blank rows is one return, and comes off the lower count once. What only
   one takes off first undoes what it alone had counted by that day, and the rest is a return.
+- Returns can take a total below 0. Only a shipment or a promise brings those pieces back.
 - A delivery covers the demand of the day on which it arrives. A backlog is a shortage today.
 - Stock and safety stock aren't read. The manufacturer's required totals are taken to allow for them.
 - A promise is for arrival, so no transit time is added to it. Only the supplier's latest release

@@ -20,6 +20,7 @@ The report begins with a summary, and goes on to explain each part ([all of it](
     CLIP     covered                                        1000         0        0         0  C-201
 
 - **First short** goes by the lower count of what has arrived, wherever the two books disagree.
+  It has only what both confirm, so it can be below both totals.
 - **Really short** is the first date that's short even if the higher count is right. A part with no
   such date is only `disputed`, so a recount may be all that it needs.
 - **Disputed** is the gap that goods in transit don't explain. It's positive if the supplier counts more.
@@ -53,26 +54,46 @@ The folder holds UTF-8 CSV files, as in [example/](example). Dates are like 2027
 
 ## What's proved and what's tested
 
-Proved of the calculations, whatever they're given. What's passed from one to the next is only tested.
+Proved of a part's whole assessment, for any shipments, receipts, releases and dated promises:
 
-- The differences that are listed add up to the whole gap between shipped and received.
-- What's counted as in transit adds up to exactly the shipments that have no receipt and aren't past
-  due. This needs distinct shipment numbers, which is checked as the file is read.
-- The forecast behind First short never counts on more than the supplier has shipped or has promised by
-  that day, so goods in transit can't count again as a promise. Nor does it take more to have arrived
-  than either book says.
-- A total converts to the same quantity after a reset as it did before. Working out a reset's amount,
-  and choosing which count a row is in, are only tested.
+- First short and Really short are each the first day on which more is required than will have come,
+  by their count of what has arrived, and by the amount given. With no date, no day is short, or there's
+  no demand. First short is never the later one.
+- What will come is each shipment that has no receipt and isn't past due, once, on its due date, and
+  what the promises that haven't been missed add to the total shipped.
+- What's required is the latest release's total, or before its first row, the backlog that it carries.
+- The lower count is never above what was received, or what was shipped less what's in transit.
+- An unconfirmed receipt can't make up for goods that are missing from a shipment since the last
+  agreement. They stay out of the lower count, except as far as the supplier's blank rows take off more
+  than the manufacturer's, or a blank receipt is dated no earlier than a partly received shipment left.
+  Those are read as a write-off and a recount, which may be wrong (questions 5 and 6 in NOTES.md).
+- The higher count is at least either total less what's in transit, and no more than one of the books
+  says has arrived. If the only differences are goods in transit, both counts are what was received.
+- The differences add up to the whole gap, and include every shipment since the last agreement that
+  the sides count differently.
+- Each change is inside its release's period, and isn't zero. For the latest release and any whose period
+  lasts, the changes add up, on each day of it, to how far the running total moved. That leaves out the
+  days before any release's first row, where the assumed opening is only tested.
+
+Proved of single steps. What's passed to them is only tested.
+
+- A reset takes off its stated amounts. With none, a total of 0 on the next day means what the last total
+  before it did, and the backlog carries over. No other day takes anything off. This needs at most one
+  reset a day for a side, which is tested.
+- Each row gets back all that was reset before its date, or the day that it's counted on.
+- No part that's loaded has two shipments with the same number, which the proofs above need.
 - A promise is dated on its week's last working day, or on the first one after a week that has none.
   Reading the calendar and telling a date's weekday are only tested.
-- Given the demand and the forecast, the date found is short by the amount given, and no day from today
-  until then is. With no date, no day is. First short is never later than Really short.
-- Given two schedules, the changes listed inside a period add up, on each of its days, to how far the
-  running total moved, and none is zero. Choosing the two schedules and the period is only tested.
+- Rebasing changes no day's balance.
 
 Only tested: reading the files, choosing the last agreed shipment, the reason for each difference, the
-two counts of what has arrived (including receipts that may be goods in transit), the warnings, the
-rebased table and the report. Generated histories, with and without resets, are compared with a
-day-by-day model. 2,000 parts with 250 shipments each take about 2 seconds and 350 MB.
+exact counts within the limits above (so returns, the supplier's upward corrections and receipts that
+may be goods in transit), the status, the warnings, the rest of the rebased table and the report.
 
-Checked as it runs: no schedule falls, and no number overflows.
+Generated histories are compared with a day-by-day model. They have miscounts, losses, corrections,
+returns, double bookings, split receipts, wrong numbers, many releases, `counted_on` and resets. The
+lower count is also compared with what really arrived in them. 2,000 parts with 250 shipments each take
+about 2 seconds and 350 MB.
+
+Checked as it runs: no schedule falls, the books and releases are in order, no release that's used is
+from after the day of the report, and no number overflows.
