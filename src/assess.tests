@@ -1,7 +1,6 @@
 // Makes up what happened to a part, writes it down as the two sides would, and compares the program
 // with a day-by-day model. The model works in plain quantities, and calls nothing of the program's.
 
-import arrays
 import random
 import time
 import ./export { Export }
@@ -259,15 +258,16 @@ fn year_ends(edit rng: random.Rng) -> List<YearEnd> {
 test "rolling releases are followed as the model says" (seed: u64) {
   var rng = random.new(seed)
   for _ in 0..5 {
-    story = Story {
+    var story = Story {
       history: history.busy(edit rng),
       plans: plans.rolling(edit rng),
       no_change_days: Period(rng.below(10)),
       promised_on: PastDay(rng.below(today + 1)),
       promises_counted_on: [none; 6],
-      promises: arrays.map([0; 6], _ => Pieces(rng.below(10))),
+      promises: [0; 6],
     }
 
+    for edit pieces in story.promises { pieces = Pieces(rng.below(10)) }
     expect_story_matches(
       story.written(year_ends(edit rng), year_ends(edit rng)).assessment(),
       story,
