@@ -73,7 +73,8 @@ Proved of a part's whole assessment, for any shipments, receipts, releases and d
   the sides count differently.
 - Each change is inside its release's period, and isn't zero. For the latest release and any whose period
   lasts, the changes add up, on each day of it, to how far the running total moved. That leaves out the
-  days before any release's first row, where the assumed opening is only tested.
+  days by which it, or the release before it, has neither a row nor a backlog. The opening that's
+  assumed there is only tested.
 
 Proved of single steps. What's passed to them is only tested.
 
