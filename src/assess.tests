@@ -4,7 +4,7 @@
 import random
 import time
 import ./export { Export }
-import ./helpers { Rows }
+import ./helpers { Rows, on }
 import ./history { History, Line, PastDay, Pieces, today, total }
 import ./plans { Moved, NearDay, Plan, last_day }
 import ./rebase
@@ -292,6 +292,18 @@ test "returns that take a total below 0 are neither a promise nor demand" {
   expect rows.assessment().verdict() == :no_demand
   expect Rows { ..rows, demand: "P,2027-01-04,2027-01-08,10," }.assessment().shortage?.quantity
     == 40
+}
+
+test "a receipt that the supplier hasn't booked isn't counted again as a promise" {
+  found = Rows {
+    shipments: "P,A,2026-12-01,100,",
+    receipts: "P,A,2026-12-04,100\nP,{each("B", "A", "")},2027-01-07,200",
+    demand: "P,2027-01-04,2027-01-18,300,",
+    promises: "P,2027-01-04,2027-W02,200,",
+  }.assessment()
+
+  expect found.verdict() == :short
+  expect found.real_shortage == Shortage { day: on("2027-01-18"), quantity: 100 }
 }
 
 test "the soonest shortage is listed first, and changed demand before the parts that are fine" {
