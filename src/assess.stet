@@ -36,6 +36,11 @@ spec fn on_the_road(part: Part, today: Day) -> Int {
   on_its_way(part.shipments, part.receipts, today, Int.max_value())
 }
 
+// The highest total that anyone's figures reach by `day`.
+spec fn at_best(part: Part, today: Day, day: Day) -> Int {
+  max(max(received(part) + on_the_road(part, today), shipped(part)), part.promises.total_by(day))
+}
+
 // How much more is required by `day` than will have come, if `arrived` is here today.
 spec fn lacking(part: Part, arrived: Int, today: Day, day: Day) -> Int {
   required_by(part.releases, day)
@@ -84,6 +89,17 @@ pub fn assess(take part: Part, today: Day) -> Assessment {
     max(received(result.part), shipped(result.part)) - on_the_road(result.part, today)
       <= result.supply.maybe_arrived
       <= max(received(result.part), shipped(result.part) - on_the_road(result.part, today))
+  }
+
+  // A promise is a running total. So if more is required than was promised, and than either book
+  // can account for, no recount will help, and the part is really short.
+  claim if has_distinct_numbers(result.part.shipments) and not result.part.releases.is_empty() {
+    every day: Day {
+      if day >= today
+          and required_by(result.part.releases, day) > at_best(result.part, today, day) {
+        result.real_shortage is some(real) and real.day <= day
+      }
+    }
   }
 
   // Goods in transit alone never make a dispute.
