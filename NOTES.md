@@ -52,6 +52,7 @@
 - Stock and safety stock aren't read. The manufacturer's required totals are taken to allow for them.
 - A promise is for arrival, so no transit time is added to it. Only the supplier's latest release
   counts. A promise that was missed comes with the next one, or never if there's none.
+- For the higher count, whatever it includes is taken as shipped, so no promise brings it again.
 - A release replaces the one before it from the day after its issue, or from its first row if that's
   earlier. What was already due stays due, up to the new release's first total.
 - Nothing is known to be due before the first row of a part's first release. When the next release is

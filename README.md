@@ -60,7 +60,10 @@ Proved of a part's whole assessment, for any shipments, receipts, releases and d
   by their count of what has arrived, and by the amount given. With no date, no day is short, or there's
   no demand. First short is never the later one.
 - What will come is each shipment that has no receipt and isn't past due, once, on its due date, and
-  what the promises that haven't been missed add to the total shipped.
+  what the promises that haven't been missed add to the total shipped. If the higher count and what's
+  in transit come to more than that total, a promise only adds to their sum.
+- A part is really short by any day on which more is required than has been promised by then, than was
+  shipped, and than was received plus what's in transit.
 - What's required is the latest release's total, or before its first row, the backlog that it carries.
 - The lower count is never above what was received, or what was shipped less what's in transit.
 - An unconfirmed receipt can't make up for goods that are missing from a shipment since the last

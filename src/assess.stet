@@ -43,10 +43,11 @@ spec fn at_best(part: Part, today: Day, day: Day) -> Int {
 
 // How much more is required by `day` than will have come, if `arrived` is here today.
 spec fn lacking(part: Part, arrived: Int, today: Day, day: Day) -> Int {
+  sent = max(shipped(part), arrived + on_the_road(part, today))
   required_by(part.releases, day)
     - arrived
     - on_its_way(part.shipments, part.receipts, today, day)
-    - promised(part.promises, shipped(part), today, day)
+    - promised(part.promises, sent, today, day)
 }
 
 spec fn is_first_shortage(found: Shortage?, part: Part, arrived: Int, today: Day) -> Bool {
@@ -134,7 +135,14 @@ pub fn assess(take part: Part, today: Day) -> Assessment {
   }
 
   shortage = first_shortage(demand.schedule, supply.surely_arrived, supply, today)
-  real_shortage = first_shortage(demand.schedule, supply.maybe_arrived, supply, today)
+  higher = supply.by_higher_count()
+  real_shortage = first_shortage(demand.schedule, higher.maybe_arrived, higher, today)
+  prove every day: Day {
+    if has_distinct_numbers(part.shipments) {
+      higher.maybe_arrived + coming(higher, day) <= at_best(part, today, day)
+    }
+  }
+
   Assessment { part, today, books, demand, supply, shortage, real_shortage }
 }
 

@@ -124,10 +124,12 @@ fn Story.promise_day(self, week: Int) -> Int {
   last else @history.next_working_day(week * 7)
 }
 
-// What comes on each day: the trucks on the road, and what each promise adds to those before it.
-fn Story.arrivals(self) -> List<Int> {
+// What comes on each day: the trucks on the road, and what each promise adds to all that's before
+// it.
+fn Story.arrivals(self, arrived: Int) -> List<Int> {
   books = @history.books()
-  var arrivals = List.filled(last_day + 1, 0), covered = total(books.sent)
+  var arrivals = List.filled(last_day + 1, 0)
+  var covered = max(total(books.sent), arrived + total(books.moving()))
   for truck in books.moving() { arrivals[truck.due] += truck.pieces }
 
   for week in 0..6 {
@@ -145,7 +147,7 @@ fn Story.standing(self) -> plans.Standing {
 }
 
 fn Story.runs_short(self, arrived: Int) -> Shortage? {
-  arrivals = @arrivals()
+  arrivals = @arrivals(arrived)
   due = @standing().due
   if due[last_day] is none { return none }
 
@@ -199,7 +201,7 @@ fn expect_rebased_match(found: Assessment, story: Story, arrived: Int) {
   lines = rebase.rebase(found)
   base = Int(found.books.agreed_total())
   due = story.standing().due
-  arrivals = story.arrivals()
+  arrivals = story.arrivals(arrived)
   for day in today..=last_day {
     line = lines.last_where(each => story_day(each.day) <= day) else panic("today has a line")
     expect line.required.map(pieces => Int(pieces) + base) == due[day]

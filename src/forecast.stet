@@ -41,6 +41,17 @@ pub fn Supply.new(books: Reconciliation, promises: Schedule, today: Day) -> Supp
         + promised(promises, books.shipped, today, day)
   }
 
+  claim every day: Day {
+    result.open_promises.has_begun(day)
+      == any point in promises.points { today <= point.day <= day }
+  }
+
+  claim every day: Day {
+    if result.open_promises.has_begun(day) {
+      result.open_promises.total_by(day) == promises.total_by(day)
+    }
+  }
+
   // We never count on more than the supplier has shipped, or has promised by that day. If a
   // shipment were counted both in transit and as a promise, we would.
   claim every day: Day {
@@ -123,6 +134,15 @@ proof fn open_promises_keep_their_totals(promises: Schedule, open: Schedule, tod
   claim every day: Day {
     if open.has_begun(day) { open.total_by(day) == promises.total_by(day) }
   }
+}
+
+// If the higher count is right, all of it was shipped, so a promise has that much less to bring.
+pub fn Supply.by_higher_count(self) -> Supply {
+  claim every day: Day {
+    @maybe_arrived + coming(result, day) <= max(result.shipped, @open_promises.total_by(day))
+  }
+
+  Supply { ..self, shipped: @maybe_arrived + @in_transit.sum(each => each.quantity) }
 }
 
 pub fn Supply.in_transit_by(self, day: Day) -> Quantity {
