@@ -57,3 +57,9 @@ test "totals that match by chance don't swallow a shipment in transit" {
   receipts = [booked("A", 4, 100), booked("A", 5, 100), booked("C", 19, 50)]
   expect outline(shipments, receipts) == "none, A booked_again -100, B in_transit 100"
 }
+
+test "a receipt that's booked later doesn't make the totals match at an earlier shipment" {
+  shipments = [sent("A", 1, 100), sent("B", 2, 100), sent("C", 3, 100)]
+  receipts = [booked("A", 4, 100), booked("C", 6, 100), booked("A", each(6, 19), 100)]
+  expect outline(shipments, receipts) == "none, A booked_again -100, B overdue 100"
+}
