@@ -108,10 +108,15 @@ fn booking(line: Line) -> Booking {
   booked(line.number.map(number => "S{number}"), line.day, line.pieces)
 }
 
+fn shipment(line: Line) -> Shipment { Shipment { booking: booking(line), due: line.due } }
+
+fn settled_through(shipments: [Shipment], receipts: [Booking]) -> Int {
+  reconcile(shipments, receipts, history.today).agreement?.shipment.place else -1
+}
+
 fn counts_of(past: History, first: [Shipment] = []) -> (Quantity, Quantity) {
   books = past.books()
-  shipments = books.sent.map(line => Shipment { booking: booking(line), due: line.due })
-  counts(first + shipments, books.received.map(booking), history.today)
+  counts(first + books.sent.map(shipment), books.received.map(booking), history.today)
 }
 
 test "the lower count is never above what really arrived" (seed: u64) {
@@ -121,6 +126,24 @@ test "the lower count is never above what really arrived" (seed: u64) {
 
     // A large lost truck keeps the totals apart, so that no mistakes are settled by canceling out.
     expect counts_of(past, [sent("lost", -9, 1000)]).0 <= past.really_arrived() + past.misleading()
+  }
+}
+
+test "booking a delivered truck again never settles anything" (seed: u64) {
+  var rng = random.new(seed)
+  for _ in 0..100 {
+    books = history.busy(edit rng).books()
+    shipments = books.sent.map(shipment)
+    receipts = books.received.map(booking)
+    settled = settled_through(shipments, receipts)
+    for truck in books.sent {
+      counted = history.total(books.received.filter(line => line.number == truck.number))
+      if truck.number is none or counted < truck.pieces { continue }
+      for pieces in 1..=4 {
+        again = booking(Line { number: truck.number, day: history.today, pieces })
+        expect settled_through(shipments, receipts + [again]) <= settled
+      }
+    }
   }
 }
 
