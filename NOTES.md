@@ -33,7 +33,8 @@
 ## Other rules
 
 - The sides agree at a shipment if they counted it alike, nothing before it is in transit, and their
-  totals match with the receipts put in the supplier's order. Whatever came before that is settled.
+  totals match with the receipts put in the supplier's order. No shipment before it may have both a
+  surplus and a receipt that was booked after this one's. Whatever came before an agreement is settled.
 - Receipts with the same shipment number are added up. What's missing from a partly received shipment
   is a counting disagreement, and isn't in transit.
 - A shipment with no `due` date is due `transit_days` calendar days after it left, or on the next

@@ -237,6 +237,16 @@ fn Books.strays_around(self, place: Int) -> (List<Line>, List<Line>) {
   )
 }
 
+// Whether any receipt after the last for this line is for an earlier one that has too many.
+fn Books.has_late_surplus(self, place: Int) -> Bool {
+  last = @received.find_last_where(each => @place_of(each) == place) else panic("it was received")
+  @received[last + 1..].any(
+    each => @place_of(each) is some(at)
+      and at < place
+      and total(@receipts_of(each)) > @sent[at].pieces
+  )
+}
+
 // How many of the supplier's lines there are, through the last agreed shipment.
 pub fn Books.settled(self) -> Int {
   for count in reverse 1..@sent.size + 1 {
@@ -244,6 +254,7 @@ pub fn Books.settled(self) -> Int {
     counted = lines.sum(line => total(@receipts_of(line))) + total(@strays_around(count - 1).0)
     if @reason(lines[count - 1]) == "agreed"
         and counted == total(lines)
+        and not @has_late_surplus(count - 1)
         and not lines.any(line => @reason(line) == "in transit") {
       return count
     }

@@ -29,7 +29,8 @@ pub data Delivery {
   received: Quantity = 0,
   receipt_count: Int = 0,
   last_received: Day? = none,
-  place: Int,  // Where it belongs among the supplier's lines.
+  last_receipt: Int = -1,  // Where its last receipt is in the manufacturer's book.
+  place: Int,              // Where it belongs among the supplier's lines.
 }
 
 pub fn Delivery.gap(self) -> Quantity { @shipped - @received }
@@ -263,6 +264,7 @@ fn pair_up(shipments: [Shipment], receipts: [Booking]) -> List<Delivery> {
       deliveries[place].received += receipt.quantity
       deliveries[place].receipt_count += 1
       deliveries[place].last_received = receipt.day
+      deliveries[place].last_receipt = at
       latest = max(latest, place)
     } else {
       deliveries.push(Delivery {
@@ -271,6 +273,7 @@ fn pair_up(shipments: [Shipment], receipts: [Booking]) -> List<Delivery> {
         received: receipt.quantity,
         receipt_count: 1,
         last_received: receipt.day,
+        last_receipt: at,
         place: latest,
       })
     }
@@ -285,14 +288,17 @@ fn count_settled(deliveries: [Delivery], today: Day) -> Size {
   claim deliveries[..result].sum(each => each.shipped - each.received) == 0
   claim every each in deliveries[..result] { each.status(today) != :in_transit }
 
-  var settled = 0, gap: Quantity = 0
+  var settled = 0, gap: Quantity = 0, last_surplus = -1
   for at, delivery in deliveries {
     status = delivery.status(today)
 
     // A miscount could cancel out a shipment in transit, but that wouldn't make it an agreement.
     if status is :in_transit { break }
     gap += delivery.gap()
-    if status is :agreed and gap == 0 { settled = at + 1 }
+
+    // Nor would a surplus that was only booked after this shipment's receipt.
+    if delivery.gap() < 0 { last_surplus = max(last_surplus, delivery.last_receipt) }
+    if status is :agreed and gap == 0 and last_surplus < delivery.last_receipt { settled = at + 1 }
   }
 
   settled
