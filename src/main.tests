@@ -1,5 +1,5 @@
 // These tests run the real main on a simulated machine.
-import server/scenarios { CommandResult, run_command, write_file }
+import server/scenarios { CommandResult, main_host, read_file, run_command, write_file }
 
 const example: [(Str, [u8])] = embed "../example/"
 const example_report: [u8] = embed "../test/example.out"
@@ -52,6 +52,14 @@ test "bad input is refused, with its place and no report" with scenarios {
     write_file("in/receipts.csv", "part,shipment,date,total\n\u{1b}NUT,N-1,2027-01-04,5")
     expect run_command("in --as-of 2027-01-08")
       == refused("receipts.csv, line 2: the part \"\u{fffd}NUT\" isn't in parts.csv")
+  })
+}
+
+test "resets in a file whose name has capitals aren't quietly left out" with scenarios {
+  with_example(() => {
+    write_file("in/Resets.csv", read_file("in/resets.csv") else panic("the example has it"))
+    main_host().edit_disk(disk => { _ = disk.files.swap_remove("in/resets.csv") })
+    expect run_command("in --as-of 2027-01-08") == refused("in/resets.csv: no such file or folder")
   })
 }
 
