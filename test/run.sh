@@ -31,5 +31,16 @@ grep -qE "NUT +short +($before|$(TZ=JST-9 date +%F)) +30" out
 [ ! -c /dev/full ] || expect_exit 3 sh -c '"$PROGRAM" in --as-of 2020-01-10 > /dev/full'
 
 # An optional file that's there but can't be read is an error.
-mkdir in/resets.csv
-expect_exit 2 "$PROGRAM" in --as-of 2020-01-10
+folder() { mkdir "$1"; }
+broken_link() { ln -s gone "$1"; }
+looping_link() { ln -s "$1" "$1"; }
+not_utf8() { printf '\377\376' > "$1"; }
+in_capitals() { touch "$(echo "$1" | tr a-z A-Z)"; }
+
+for file in resets.csv calendar.csv; do
+  for fault in folder broken_link looping_link not_utf8 in_capitals; do
+    cp -R in "$fault-$file"
+    (cd "$fault-$file" && "$fault" "$file")
+    expect_exit 2 "$PROGRAM" "$fault-$file" --as-of 2020-01-10
+  done
+done
