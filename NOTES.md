@@ -66,4 +66,5 @@
 - A part with no demand has the status `no demand`. Neither that nor a warning changes the exit code.
 - One bad row stops the whole run, with its file and line. That includes an unknown part or column, a
   shipment number that the supplier uses twice for a part, and a total that falls with no reset.
+- An optional file is skipped only if the folder has nothing of that name, even with capitals.
 - A total has to fit in 64 bits, and a number of days is at most 65,535.

@@ -27,11 +27,16 @@ Options is cli.Cli {
 
 type UnknownPart { name: Text }
 
+// A broken link, or a name with capitals, reads as missing, though the planner did give the file.
+fn is_listed(sheet: Sheet, folder: Path) -> Bool {
+  io.list_names(folder).any(name => name.lower_ascii() == sheet.file_name())
+}
+
 fn read_sheets(folder: Path) -> Sheets {
   var texts = Map<Sheet, Text>()
   for sheet in Sheet.all {
     texts[sheet] = io.read_text("{folder}/{sheet.file_name()}") catch e {
-      if sheet.is_optional and e.reason is :missing { continue }
+      if sheet.is_optional and e.reason is :missing and not is_listed(sheet, folder) { continue }
       fail e
     }
   }
