@@ -18,3 +18,15 @@ test "a name can't run as a formula, and signed numbers stay numbers" {
 
     """
 }
+
+test "a name can't send codes to the terminal" {
+  rows = Rows {
+    parts: "\u{1b}P,2026-01-01,3,7",
+    shipments: "\u{1b}P,\u{1b}A,2027-01-04,5,\n\u{1b}P,\u{1b}B,2027-01-05,9,",
+    receipts: "\u{1b}P,\u{1b}A,2027-01-07,5",
+    demand: "\u{1b}P,2027-01-04,2027-01-12,5,\n\u{1b}P,2027-01-08,2027-01-12,50,",
+  }
+
+  text = as_csv(each(Export.all), [rows.assessment()])
+  expect text.contains("\u{fffd}P") and not text.contains("\u{1b}")
+}
