@@ -1,6 +1,7 @@
 // One of the report's tables for all the parts, as CSV for a spreadsheet.
 
 import csv
+import printf
 import ./assess { Assessment }
 import ./tables
 import ./warnings { warnings }
@@ -37,10 +38,13 @@ fn by_part(
   write(tables.Table { columns: [tables.Column { title: "Part" }] + columns, rows })
 }
 
-// The names come from the other company, so a cell that could run as a formula is escaped.
+// The names come from the other company, so no cell may run as a formula or control a terminal.
 fn write(contents: tables.Table) -> Text {
   var writer = csv.Writer.for_people(',', line_ending: :lf)
   writer.write_row(contents.columns.map(column => column.title))
-  for row in contents.rows { writer.write_row(row) }
+  for row in contents.rows {
+    writer.write_row(row.map(cell => printf.replace_control_chars(cell)))
+  }
+
   writer.take_text()
 }
