@@ -51,3 +51,10 @@ test "past deliveries aren't new demand, though the first release didn't list th
   pulled_in = Demand([first, release(10, [(11, 5100)])], receipts, 5, 10)
   expect pulled_in.changes.map(change => (change.day, change.quantity)) == [(11, 100), (12, -100)]
 }
+
+test "a long period takes no longer than its rows" {
+  after = totals([(5, 100), (12, 200), (15, 300), (16, 450)])
+  expect changes_between(first_release().schedule, after, 10, 1_000_000_000_000)
+      .map(change => (change.day, change.quantity))
+    == [(16, 50)]
+}
