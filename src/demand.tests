@@ -58,3 +58,34 @@ test "a long period takes no longer than its rows" {
       .map(change => (change.day, change.quantity))
     == [(16, 50)]
 }
+
+// Each step is a number of days to the next row, less one, and what that row adds.
+fn spread(steps: [(u8, u8)], scale: Int) -> Schedule {
+  var points = List<(Day, Int)>(), day = 0, total = 0
+  for (days, pieces) in steps {
+    day += Int(days) + 1
+    total += pieces
+    points.push((day * scale, total))
+  }
+
+  totals(points)
+}
+
+test "the same changes are found in time, however far apart the rows are" (
+  before: List<(u8, u8)>,
+  after: List<(u8, u8)>,
+  issued: u8,
+  period: u16,
+) {
+  scale = 1_000_000_000_000
+  last_day = Int(issued) + period
+  near = changes_between(spread(before, 1), spread(after, 1), issued, last_day)
+  far = changes_between(
+    spread(before, scale),
+    spread(after, scale),
+    issued * scale,
+    last_day * scale,
+  )
+  expect far
+    == near.map(change => Change { ..change, issued: issued * scale, day: change.day * scale })
+}
