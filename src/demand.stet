@@ -193,8 +193,9 @@ fn changes_between(before: Schedule, after: Schedule, issued: Day, last_day: Day
 
   claim every i in 1..result.size { result[i - 1].day < result[i].day }
 
-  var changes = List<Change>(), moved: Quantity = 0
-  for day in issued..last_day + 1 {
+  var changes = List<Change>(), moved: Quantity = 0, day = issued
+  while day <= last_day {
+    invariant issued <= day <= max(issued, last_day + 1)
     invariant every change in changes {
       change.quantity != 0 and change.issued == issued and issued <= change.day < day
     }
@@ -212,6 +213,7 @@ fn changes_between(before: Schedule, after: Schedule, issued: Day, last_day: Day
     }
 
     moved += quantity
+    day = min(before.next_day(day, last_day + 1), after.next_day(day, last_day + 1))
   }
 
   changes

@@ -26,6 +26,15 @@ pub fn Schedule.total_by(self, day: Day) -> Quantity {
   if passed == 0 { 0 } else { @points[passed - 1].total }
 }
 
+// Returns the day of the first line after `day`, or `limit` if that comes sooner.
+pub fn Schedule.next_day(self, day: Day, limit: Day) -> Day {
+  claim result <= limit and (result > day or result == limit)
+  claim every between in day..result { @total_by(between) == @total_by(day) }
+
+  next = @points.get(@points.partition_point(point => point.day <= day)) else return limit
+  min(next.day, limit)
+}
+
 // Returns false before the first line, where a total of 0 only means that nothing is known.
 pub fn Schedule.has_begun(self, day: Day) -> Bool {
   claim result == any point in @points { point.day <= day }
