@@ -15,10 +15,30 @@
 5. **Does an agreement settle mistakes that only cancel out?** If one truck is booked twice, another
    of that size is lost, and the totals match at a later shipment, we call it all settled. The books
    look the same when the second truck came and was booked under the first one's number. So only
-   after the last agreement is an unconfirmed receipt kept from making up for missing goods.
+   after the last agreement is an unconfirmed receipt kept from making up for missing goods. The surplus
+   may even be a truck that's still listed in transit, which then counts twice. Either way the part can
+   come out `covered`, with no warning. We could instead keep a shipment in dispute until it's received
+   under its own number or written off, but a mistyped number would then never settle by itself.
 6. **What is a row with no shipment number for?** It doesn't say, so we go by the rules below. A return
    that only one side has booked can pass for the correction of its earlier mistake, and a stray
-   receipt for the recount of an earlier shipment. A column for the reason would settle it.
+   receipt for the recount of an earlier shipment. So can a canceled truck in transit for the write-off
+   of a lost one. Each can hide a shortage. A column for the reason would settle it.
+7. **What count is a release in, if it was issued before `since`?** We take it to count from `since`,
+   which is right for a new part. If it's in an older count, its promises hide shortages and its demand
+   makes them up, even with the year end listed. We could instead refuse it until it has `counted_on`.
+8. **Can a receipt be dated before its shipment left?** We go by the number alone, since a supplier may
+   book late. So a stray receipt with a later truck's number has that truck arrive before it's due. We
+   could instead refuse it, or warn.
+9. **Does a blank row undo a double booking while a truck is in transit?** We say no. The second booking
+   may be that truck, and the blank row a return, so both come off the lower count. A part can then be
+   `disputed` with nothing under Disputed. Saying yes would hide that return.
+10. **Does booking an old shipment again undo the agreements since?** We say yes, so the last agreed
+    shipment moves back to before it. We could instead keep it, and list the surplus as a later difference.
+11. **What was due before the first row of the first release?** We assume what had been received. So
+    demand that's pulled forward isn't shown as a change if those goods had come already, and an old
+    backlog is, when it's first stated. We could instead require a row on the first day of issue.
+12. **May a reset's amount be negative?** We allow it, since a total can be below 0. So -100 written for
+    "took off 100" removes demand. We could instead refuse it, unless that total is below 0.
 
 ## Rules that must always hold
 
@@ -51,6 +71,7 @@
 - Returns can take a total below 0. Only a shipment or a promise brings those pieces back.
 - A delivery covers the demand of the day on which it arrives. A backlog is a shortage today.
 - Stock and safety stock aren't read. The manufacturer's required totals are taken to allow for them.
+- A week runs from Monday to Sunday, whichever days are worked. A Sunday names the week that it ends.
 - A promise is for arrival, so no transit time is added to it. Only the supplier's latest release
   counts. A promise that was missed comes with the next one, or never if there's none.
 - For the higher count, whatever it includes is taken as shipped, so no promise brings it again.

@@ -20,7 +20,7 @@ The report begins with a summary, and goes on to explain each part ([all of it](
     CLIP     covered                                        1000         0        0         0  C-201
 
 - **First short** goes by the lower count of what has arrived, wherever the two books disagree.
-  It has only what both confirm, so it can be below both totals.
+  Since the last agreement, it has only what both confirm, so it can be below both totals.
 - **Really short** is the first date that's short even if the higher count is right. A part with no
   such date is only `disputed`, so a recount may be all that it needs.
 - **Disputed** is the gap that goods in transit don't explain. It's positive if the supplier counts more.
@@ -91,8 +91,9 @@ Proved of single steps. What's passed to them is only tested.
 - Rebasing changes no day's balance.
 
 Only tested: reading the files, choosing the last agreed shipment, the reason for each difference, the
-exact counts within the limits above (so returns, the supplier's upward corrections and receipts that
-may be goods in transit), the status, the warnings, the rest of the rebased table and the report.
+dates and amounts that blank rows and unknown receipts are listed with, the exact counts within the
+limits above (so returns, the supplier's upward corrections and receipts that may be goods in transit),
+the status, the exit code, the warnings, the rest of the rebased table and the report.
 
 Generated histories are compared with a day-by-day model. They have miscounts, losses, corrections,
 returns, double bookings, split receipts, wrong numbers, many releases, `counted_on` and resets. The

@@ -54,6 +54,11 @@ test "a receipt that may be in transit isn't also a recount" {
   expect counts(shipments, receipts) == (150, 250)
 }
 
+test "a receipt that may be in transit doesn't hide a return" {
+  receipts = [booked("A", 4, 100), booked("A", 19, 100), booked(none, 20, -30)]
+  expect counts([sent("A", 1, 100), sent("B", 18, 100)], receipts) == (70, 100)
+}
+
 test "a later surplus doesn't make up for a return that the supplier hasn't booked" {
   receipts = [booked("A", 4, 100), booked(none, 5, -30), booked("B", 6, 130)]
   expect counts([sent("A", 1, 100), sent("B", 3, 100)], receipts) == (170, 200)
