@@ -201,6 +201,8 @@ fn changes_between(before: Schedule, after: Schedule, issued: Day, last_day: Day
     }
 
     invariant moved == changes.sum(change => change.quantity)
+
+    // This covers the days that were skipped too, since neither total moves between rows.
     invariant every passed in issued..day {
       changed_by(changes, issued, passed) == after.total_by(passed) - before.total_by(passed)
     }
