@@ -1,5 +1,6 @@
 // These tests run the real main on a simulated machine.
 import server/scenarios { CommandResult, main_host, read_file, run_command, write_file }
+import ./helpers { Rows }
 
 const example: [(Str, [u8])] = embed "../example/"
 const example_report: [u8] = embed "../test/example.out"
@@ -84,4 +85,42 @@ test "--csv prints one table for every part" with scenarios {
     expect run_command("in --as-of 2027-01-08 --csv warnings").stdout
       == "Part,Warning\nHINGE,\"The supplier's promises end on 2027-01-15, before the shortage.\"\n"
   })
+}
+
+// Runs the command on one part's rows, and exports a table.
+fn expect_export(rows: Rows, choice: Str, expected: CommandResult) {
+  scenarios.run(main, autostart: false, () => {
+    for sheet, text in rows.sheets().texts { write_file("in/{sheet.file_name()}", text) }
+    expect run_command("in --as-of 2027-01-08 --csv {choice}") == expected
+  })
+}
+
+fn expect_summary(rows: Rows, exit_code: u8, line: Str) {
+  header =
+    "Part,Status,First short,By,Really short,In transit,Disputed,Changes,Warnings,Last agreed"
+  expect_export(rows, "summary", CommandResult { exit_code, stdout: "{header}\n{line}\n" })
+}
+
+fn three_trucks_in_december(receipts: Str) -> Rows {
+  Rows {
+    shipments: "P,A,2026-12-01,100,\nP,B,2026-12-08,200,\nP,C,2026-12-15,300,",
+    receipts,
+    demand: "P,2027-01-08,2027-01-12,300,",
+  }
+}
+
+test "a double booking doesn't hide a lost truck when the next one arrives" with scenarios {
+  rows = three_trucks_in_december("P,A,2026-12-04,100\nP,A,2026-12-05,200\nP,C,2026-12-18,300")
+  expect_summary(rows, 1, "P,disputed,2027-01-12,100,,0,0,0,1,")
+}
+
+test "a mistyped number settles by itself, once a double booking is taken off" with scenarios {
+  rows = three_trucks_in_december("""
+    P,A,2026-12-04,100
+    P,A,2026-12-05,200
+    P,,2026-12-07,100
+    P,X,2026-12-11,200
+    P,C,2026-12-18,300
+    """)
+  expect_summary(rows, 0, "P,covered,,,,0,0,0,0,C")
 }
