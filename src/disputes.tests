@@ -1,7 +1,7 @@
 import random
 import ./forecast { Shortage, Supply }
 import ./helpers { Rows, booked, on, sent, totals }
-import ./history { History, Line, Truck }
+import ./history { Fate, History, Line, Truck }
 import ./reconcile { Booking, Shipment, reconcile }
 
 // Gives the lower and the higher count of what has arrived.
@@ -131,6 +131,25 @@ test "the lower count is never above what really arrived" (seed: u64) {
 
     // A large lost truck keeps the totals apart, so that no mistakes are settled by canceling out.
     expect counts_of(past, [sent("lost", -9, 1000)]).0 <= past.really_arrived() + past.misleading()
+  }
+}
+
+// Trucks of just two sizes, so that their mistakes often cancel out.
+fn similar_trucks(edit rng: random.Rng, fates: [Fate]) -> List<Truck> {
+  List.filled_by(2 + rng.below(10), _ => Truck {
+    left: history.PastDay(rng.below(history.today + 1)),
+    pieces: history.Pieces(1 + rng.below(2)),
+    delay: history.Delay(rng.below(4)),
+    fate: fates[rng.below(fates.size)],
+  })
+}
+
+test "double bookings never make up for lost trucks, however many good ones follow" (seed: u64) {
+  var rng = random.new(seed)
+  for _ in 0..100 {
+    twice = Fate.booked_twice(history.Delay(rng.below(4)))
+    past = History { trucks: similar_trucks(edit rng, [:intact, :intact, :lost, twice]) }
+    expect counts_of(past).0 == past.really_arrived()
   }
 }
 

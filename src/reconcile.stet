@@ -117,6 +117,16 @@ spec fn is_listed_if_it_differs(
   }
 }
 
+// What's missing in trucks with no receipt, beyond all that could account for them: a receipt with
+// a wrong number or none, an overcount, or a write-off. A double booking accounts for nothing.
+spec fn unaccounted_for(lines: [Delivery], today: Day) -> Int {
+  lines.sum(line => match line.status(today) {
+    :overdue => line.shipped - line.received
+    :booked_again => 0
+    else => min(line.shipped - line.received, 0)
+  })
+}
+
 // Both books are in the order that they were written, and no two shipments have the same number.
 pub fn reconcile(shipments: [Shipment], receipts: [Booking], today: Day) -> Reconciliation {
   claim result.shipped == shipments.sum(shipment => shipment.booking.quantity)
@@ -141,6 +151,10 @@ pub fn reconcile(shipments: [Shipment], receipts: [Booking], today: Day) -> Reco
       }
     }
   }
+
+  // No agreement, nor any run of them, settles a lost truck on the strength of a double booking.
+  claim unaccounted_for(result.differences, today)
+    >= unaccounted_for(pair_up(shipments, receipts), today)
 
   var deliveries = pair_up(shipments, receipts)
   spec paired = deliveries
