@@ -12,13 +12,8 @@
    schedule from zero on its own has to say what it took off.
 4. **When does the no-change period start?** We count it from the day that each new schedule is
    issued, and not from the day of the report.
-5. **Does an agreement settle mistakes that only cancel out?** If one truck is booked twice, another
-   of that size is lost, and the totals match at a later shipment, we call it all settled. The books
-   look the same when the second truck came and was booked under the first one's number. So only
-   after the last agreement is an unconfirmed receipt kept from making up for missing goods. The surplus
-   may even be a truck that's still listed in transit, which then counts twice. Either way the part can
-   come out `covered`, with no warning. We could instead keep a shipment in dispute until it's received
-   under its own number or written off, but a mistyped number would then never settle by itself.
+5. **Does an agreement settle a surplus that may be a truck in transit?** Today it does, and that truck
+   then counts twice. The owner says that it mustn't.
 6. **What is a row with no shipment number for?** It doesn't say, so we go by the rules below. A return
    that only one side has booked can pass for the correction of its earlier mistake, and a stray
    receipt for the recount of an earlier shipment. So can a canceled truck in transit for the write-off
@@ -49,12 +44,17 @@
 5. Every piece of the gap between the two totals is explained, once.
 6. I see every change to demand inside the no-change period, and none that didn't happen.
 7. Since the last agreement, an unconfirmed receipt never makes up for goods that are missing elsewhere.
+8. A double booking that the manufacturer hasn't taken off never makes up for a truck with no receipt,
+   however many good shipments follow.
 
 ## Other rules
 
 - The sides agree at a shipment if they counted it alike, nothing before it is in transit, and their
   totals match with the receipts put in the supplier's order. No shipment before it may have both a
   surplus and a receipt that was booked after this one's. Whatever came before an agreement is settled.
+- They don't agree at a shipment if, between their previous agreement and it, some shipment has no
+  receipt, and those received more than once have more excess in all than the manufacturer's blank rows
+  took off there. A blank row that adds isn't set against one that takes off.
 - Receipts with the same shipment number are added up. What's missing from a partly received shipment
   is a counting disagreement, and isn't in transit.
 - A shipment with no `due` date is due `transit_days` calendar days after it left, or on the next

@@ -247,20 +247,40 @@ fn Books.has_late_surplus(self, place: Int) -> Bool {
   )
 }
 
+// The receipts that match no shipment, and come before an agreement on the first `count` lines.
+fn Books.strays_settled_by(self, count: Int) -> List<Line> {
+  if count == 0 { [] } else { @strays_around(count - 1).0 }
+}
+
+// Whether a shipment between two agreements has no receipt, while those that were received more
+// than once have more excess than the manufacturer's blank rows took off.
+fn Books.hides_a_lost_truck(self, previous: Int, count: Int) -> Bool {
+  lines = @sent[previous..count]
+  excess = lines
+    .filter(line => @reason(line) == "received more than once")
+    .sum(line => total(@receipts_of(line)) - line.pieces)
+  strays = @strays_settled_by(count)[@strays_settled_by(previous).size..]
+  taken_off = -total(strays.filter(line => line.number is none and line.pieces < 0))
+  lines.any(line => line.number is not none and @receipts_of(line).is_empty())
+    and excess > taken_off
+}
+
 // How many of the supplier's lines there are, through the last agreed shipment.
 pub fn Books.settled(self) -> Int {
-  for count in reverse 1..@sent.size + 1 {
+  var settled = 0
+  for count in 1..=@sent.size {
     lines = @sent[..count]
-    counted = lines.sum(line => total(@receipts_of(line))) + total(@strays_around(count - 1).0)
+    counted = lines.sum(line => total(@receipts_of(line))) + total(@strays_settled_by(count))
     if @reason(lines[count - 1]) == "agreed"
         and counted == total(lines)
         and not @has_late_surplus(count - 1)
+        and not @hides_a_lost_truck(settled, count)
         and not lines.any(line => @reason(line) == "in transit") {
-      return count
+      settled = count
     }
   }
 
-  0
+  settled
 }
 
 pub data Difference { number: Int?, day: Int, gap: Int, reason: Text, received_on: Int? }

@@ -301,9 +301,15 @@ fn count_settled(deliveries: [Delivery], today: Day) -> Size {
   claim result <= deliveries.size
   claim deliveries[..result].sum(each => each.shipped - each.received) == 0
   claim every each in deliveries[..result] { each.status(today) != :in_transit }
+  claim unaccounted_for(deliveries[..result], today) <= 0
 
   var settled = 0, gap: Quantity = 0, last_surplus = -1
+  var has_overdue = false, double_booked: Quantity = 0  // These start again at each agreement.
   for at, delivery in deliveries {
+    invariant unaccounted_for(deliveries[..settled], today) <= 0
+    invariant unaccounted_for(deliveries[..at], today) <= gap + double_booked
+    invariant has_overdue or unaccounted_for(deliveries[..at], today) <= 0
+
     status = delivery.status(today)
 
     // A miscount could cancel out a shipment in transit, but that wouldn't make it an agreement.
@@ -312,7 +318,18 @@ fn count_settled(deliveries: [Delivery], today: Day) -> Size {
 
     // Nor would a surplus that was only booked after this shipment's receipt.
     if delivery.gap() < 0 { last_surplus = max(last_surplus, delivery.last_receipt) }
-    if status is :agreed and gap == 0 and last_surplus < delivery.last_receipt { settled = at + 1 }
+
+    // Nor would a double booking that hasn't been taken off, while a shipment has no receipt.
+    if status is :overdue { has_overdue = true }
+    if status is :booked_again { double_booked -= delivery.gap() }
+    if status is :manufacturer_correction { double_booked -= max(delivery.gap(), 0) }
+    if has_overdue and double_booked > 0 { continue }
+
+    if status is :agreed and gap == 0 and last_surplus < delivery.last_receipt {
+      settled = at + 1
+      has_overdue = false
+      double_booked = 0
+    }
   }
 
   settled

@@ -63,3 +63,59 @@ test "a receipt that's booked later doesn't make the totals match at an earlier 
   receipts = [booked("A", 4, 100), booked("C", 6, 100), booked("A", each(6, 19), 100)]
   expect outline(shipments, receipts) == "none, A booked_again -100, B overdue 100"
 }
+
+// Trucks of 100 that left a day apart, and are all past due.
+fn trucks(numbers: Str) -> List<Shipment> {
+  names = numbers.words().list()
+  List.filled_by(names.size, at => sent(names[at], at + 1, 100))
+}
+
+test "a double booking and a lost truck stay listed, whichever came first" {
+  later = [booked("C", 6, 100), booked("D", 7, 100)]
+  expect outline(trucks("A B C D"), [booked("A", 4, 100), booked("A", 5, 100)] + later)
+    == "none, A booked_again -100, B overdue 100"
+  expect outline(trucks("A B C D"), [booked("B", 4, 100), booked("B", 5, 100)] + later)
+    == "none, A overdue 100, B booked_again -100"
+}
+
+test "all of a double booking has to be taken off before a truck with no receipt is settled" {
+  twice = [booked("A", 4, 100), booked("A", 4, 100)]
+  last = booked("C", 6, 100)
+  expect outline(trucks("A B C"), twice + [booked(none, 5, -99), booked("X", 5, 99), last])
+    .starts_with("none,")
+  expect outline(
+    trucks("A B C"),
+    twice + [booked(none, 5, -100), booked(each("X", none), 5, 100), last],
+  ) == "C at 300"
+}
+
+test "what was taken off before the previous agreement excuses no later double booking" {
+  receipts = [
+    booked("A", 4, 200),
+    booked(none, 4, -100),
+    booked("B", 5, 100),
+    booked("C", 6, 100),
+    booked("C", 6, 100),
+    booked("E", 8, 100),
+  ]
+  expect outline(trucks("A B C D E"), receipts) == "B at 200, C booked_again -100, D overdue 100"
+}
+
+test "a mistyped number and a double booking don't meet across an agreement" {
+  expect outline(trucks("A B C D E"), [
+    booked("X", 4, 100),
+    booked("B", 5, 100),
+    booked("C", 6, 100),
+    booked("C", 6, 10),
+    booked("D", 7, 90),
+    booked("E", 8, 100),
+  ]) == "E at 500"
+  expect outline(trucks("A B C D E"), [
+    booked("A", 4, 100),
+    booked("A", 4, 10),
+    booked("B", 5, 90),
+    booked("C", 6, 100),
+    booked("X", 7, 100),
+    booked("E", 8, 100),
+  ]) == "E at 500"
+}
