@@ -124,3 +124,20 @@ test "a mistyped number settles by itself, once a double booking is taken off" w
     """)
   expect_summary(rows, 0, "P,covered,,,,0,0,0,0,C")
 }
+
+// A is lost, B arrives, and C is in transit from 2027-01-05. X is nobody's number.
+fn unknown_receipt_on(date: Str) -> Rows {
+  Rows {
+    shipments: "P,A,2026-12-14,100,\nP,B,2027-01-04,200,\nP,C,2027-01-05,300,2027-01-12",
+    receipts: "P,X,{date},100\nP,B,2027-01-07,200",
+    demand: "P,2027-01-08,2027-01-13,300,",
+  }
+}
+
+test "a truck in transit that came early under a wrong number doesn't count twice" with scenarios {
+  expect_summary(unknown_receipt_on("2027-01-05"), 1, "P,disputed,2027-01-13,100,,100,0,0,2,")
+}
+
+test "a wrong number from before any truck in transit left is settled" with scenarios {
+  expect_summary(unknown_receipt_on("2027-01-04"), 0, "P,covered,,,,100,0,0,0,B")
+}
