@@ -153,6 +153,33 @@ test "double bookings never make up for lost trucks, however many good ones foll
   }
 }
 
+test "a truck in transit counts once, however and whenever it was booked" (seed: u64) {
+  var rng = random.new(seed)
+  for _ in 0..100 {
+    past = History { trucks: similar_trucks(edit rng, [:intact, :intact, :lost]) }
+    books = past.books()
+    var sent_lines = books.sent, received = books.received
+
+    // These have come, but are still expected, so they mustn't add to what has arrived. Each is
+    // booked with no number, an unknown one, or that of a truck that was delivered.
+    for early in 100..101 + rng.below(3) {
+      left = rng.below(history.today + 1)
+      truck = Line { number: early, day: left, pieces: 1 + rng.below(2), due: history.today }
+      numbers: List<Int?> = [none, 99] + books.received.map(line => line.number)
+      sent_lines.push(truck)
+      received.push(Line {
+        number: numbers[rng.below(numbers.size)],
+        day: min(left + rng.below(2), history.today),
+        pieces: truck.pieces,
+      })
+    }
+
+    shipments = sent_lines.sorted_by(line => line.day).map(shipment)
+    receipts = received.sorted_by(line => line.day).map(booking)
+    expect counts(shipments, receipts, history.today).0 == past.really_arrived()
+  }
+}
+
 test "booking a delivered truck again never settles anything" (seed: u64) {
   var rng = random.new(seed)
   for _ in 0..100 {

@@ -65,6 +65,17 @@ pub fn Supply.new(books: Reconciliation, promises: Schedule, today: Day) -> Supp
       <= books.shipped - reconcile.in_transit(books.differences, today)
   }
 
+  // A surplus that could be a truck in transit isn't in the lower count as well.
+  claim every line in books.differences {
+    every truck in books.differences {
+      if reconcile.could_be(line, truck, today) {
+        result.surely_arrived
+            + min(line.received - line.shipped, reconcile.in_transit(books.differences, today))
+          <= books.received
+      }
+    }
+  }
+
   // Goods in transit alone put nothing in doubt.
   claim if only_in_transit(books.differences, today) {
     result.held_back == 0

@@ -127,6 +127,14 @@ spec fn unaccounted_for(lines: [Delivery], today: Day) -> Int {
   })
 }
 
+// Whether a line has a surplus, and a receipt that's late enough to be a truck that's in transit.
+pub spec fn could_be(line: Delivery, truck: Delivery, today: Day) -> Bool {
+  truck.status(today) is :in_transit
+    and line.received > line.shipped
+    and line.last_received is some(day)
+    and day >= truck.day
+}
+
 // Both books are in the order that they were written, and no two shipments have the same number.
 pub fn reconcile(shipments: [Shipment], receipts: [Booking], today: Day) -> Reconciliation {
   claim result.shipped == shipments.sum(shipment => shipment.booking.quantity)
@@ -155,6 +163,15 @@ pub fn reconcile(shipments: [Shipment], receipts: [Booking], today: Day) -> Reco
   // No agreement, nor any run of them, settles a lost truck on the strength of a double booking.
   claim unaccounted_for(result.differences, today)
     >= unaccounted_for(pair_up(shipments, receipts), today)
+
+  // Nor is a receipt settled if it could be a truck that's still counted as coming.
+  claim every line in pair_up(shipments, receipts) {
+    every truck in pair_up(shipments, receipts) {
+      if could_be(line, truck, today) {
+        result.differences.has(line) and result.differences.has(truck)
+      }
+    }
+  }
 
   var deliveries = pair_up(shipments, receipts)
   spec paired = deliveries
