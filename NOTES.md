@@ -12,8 +12,7 @@
    schedule from zero on its own has to say what it took off.
 4. **When does the no-change period start?** We count it from the day that each new schedule is
    issued, and not from the day of the report.
-5. **Does an agreement settle a surplus that may be a truck in transit?** Today it does, and that truck
-   then counts twice. The owner says that it mustn't.
+5. **Does an agreement settle mistakes that only cancel out?** The owner has answered, in the rules below.
 6. **What is a row with no shipment number for?** It doesn't say, so we go by the rules below. A return
    that only one side has booked can pass for the correction of its earlier mistake, and a stray
    receipt for the recount of an earlier shipment. So can a canceled truck in transit for the write-off
@@ -37,7 +36,8 @@
 
 ## Rules that must always hold
 
-1. A shipment in transit is counted exactly once: not again as a promise, and not again as a receipt.
+1. A shipment in transit is counted exactly once: not again as a promise, and not again as a receipt,
+   even if it was booked wrongly before the totals last matched.
 2. Resetting a running total never creates or removes demand.
 3. A weekly promise is never counted before its week's last working day.
 4. No part runs short before the date that I'm shown, and a disputed count never hides a shortage.
@@ -55,6 +55,8 @@
 - They don't agree at a shipment if, between their previous agreement and it, some shipment has no
   receipt, and those received more than once have more excess in all than the manufacturer's blank rows
   took off there. A blank row that adds isn't set against one that takes off.
+- Nor do they agree at a shipment if any line before it has more received than shipped, and a receipt
+  dated on or after the day that a shipment now in transit left. That includes blank rows and unknown numbers.
 - Receipts with the same shipment number are added up. What's missing from a partly received shipment
   is a counting disagreement, and isn't in transit.
 - A shipment with no `due` date is due `transit_days` calendar days after it left, or on the next

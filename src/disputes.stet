@@ -58,25 +58,23 @@ pub fn Transit.new(differences: [Delivery], today: Day) -> Transit {
   moving = differences.filter(each => each.status(today) is :in_transit)
   Transit {
     quantity: moving.sum(each => each.shipped),
-    first_left: moving.map(each => each.day).min(),
+    first_left: reconcile.first_departure(differences, today),
   }
 }
 
 pub fn Transit.held_back(self, differences: [Delivery]) -> Pieces {
   claim result <= @quantity
   claim if every line in differences { line.received <= line.shipped } { result == 0 }
+  claim every line in differences {
+    if line.is_suspect(@first_left) { result >= min(line.received - line.shipped, @quantity) }
+  }
 
   min(differences.sum(line => @suspect(line)), @quantity)
 }
 
-// What a line received beyond the supplier's books, since the first shipment in transit left. It
-// may be such a shipment, booked under a wrong number or none.
+// How much of what a line received may be goods in transit.
 fn Transit.suspect(self, line: Delivery) -> Pieces {
-  if @first_left is some(left) and line.last_received is some(day) and day >= left {
-    min(max(-line.gap(), 0), @quantity)
-  } else {
-    0
-  }
+  if line.is_suspect(@first_left) { min(-line.gap(), @quantity) } else { 0 }
 }
 
 // The first two have a shipment number, and the rest don't. One day's entries are taken by `turn`.

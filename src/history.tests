@@ -265,6 +265,16 @@ fn Books.hides_a_lost_truck(self, previous: Int, count: Int) -> Bool {
     and excess > taken_off
 }
 
+// Whether a line that would be settled has more received than shipped, and a receipt from no
+// earlier than a shipment in transit left.
+fn Books.hides_a_moving_truck(self, count: Int) -> Bool {
+  receipts = @sent[..count]
+    .filter(line => total(@receipts_of(line)) > line.pieces)
+    .flat_map(line => @receipts_of(line))
+  strays = @strays_settled_by(count).filter(line => line.pieces > 0)
+  @moving().any(truck => (receipts + strays).any(receipt => receipt.day >= truck.day))
+}
+
 // How many of the supplier's lines there are, through the last agreed shipment.
 pub fn Books.settled(self) -> Int {
   var settled = 0
@@ -275,6 +285,7 @@ pub fn Books.settled(self) -> Int {
         and counted == total(lines)
         and not @has_late_surplus(count - 1)
         and not @hides_a_lost_truck(settled, count)
+        and not @hides_a_moving_truck(count)
         and not lines.any(line => @reason(line) == "in transit") {
       settled = count
     }

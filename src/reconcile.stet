@@ -47,6 +47,20 @@ pub fn Delivery.status(self, today: Day) -> Status {
   if @receipt_count > 1 { :booked_again } else { :counted_over }
 }
 
+// The day on which the first of the shipments in transit left.
+pub fn first_departure(deliveries: [Delivery], today: Day) -> Day? {
+  claim every truck in deliveries {
+    if truck.status(today) is :in_transit { result is some(left) and left <= truck.day }
+  }
+
+  deliveries.filter(each => each.status(today) is :in_transit).map(each => each.day).min()
+}
+
+// A surplus that came since then may be such a shipment, booked under a wrong number or none.
+pub fn Delivery.is_suspect(self, first_left: Day?) -> Bool {
+  @gap() < 0 and first_left is some(left) and @last_received is some(day) and day >= left
+}
+
 // A shipment that both sides counted alike, and at which their running totals were the same.
 pub data Agreement { shipment: Delivery, total: Quantity }
 
@@ -319,10 +333,16 @@ fn count_settled(deliveries: [Delivery], today: Day) -> Size {
   claim deliveries[..result].sum(each => each.shipped - each.received) == 0
   claim every each in deliveries[..result] { each.status(today) != :in_transit }
   claim unaccounted_for(deliveries[..result], today) <= 0
+  claim every line in deliveries[..result] {
+    every truck in deliveries { not could_be(line, truck, today) }
+  }
 
+  first_left = first_departure(deliveries, today)
   var settled = 0, gap: Quantity = 0, last_surplus = -1
   var has_overdue = false, double_booked: Quantity = 0  // These start again at each agreement.
   for at, delivery in deliveries {
+    invariant gap == deliveries[..at].sum(each => each.shipped - each.received)
+    invariant deliveries[..settled].sum(each => each.shipped - each.received) == 0
     invariant unaccounted_for(deliveries[..settled], today) <= 0
     invariant unaccounted_for(deliveries[..at], today) <= gap + double_booked
     invariant has_overdue or unaccounted_for(deliveries[..at], today) <= 0
@@ -331,6 +351,9 @@ fn count_settled(deliveries: [Delivery], today: Day) -> Size {
 
     // A miscount could cancel out a shipment in transit, but that wouldn't make it an agreement.
     if status is :in_transit { break }
+
+    // Nor would a receipt that may be such a shipment, which would then count twice.
+    if delivery.is_suspect(first_left) { break }
     gap += delivery.gap()
 
     // Nor would a surplus that was only booked after this shipment's receipt.

@@ -119,3 +119,35 @@ test "a mistyped number and a double booking don't meet across an agreement" {
     booked("E", 8, 100),
   ]) == "E at 500"
 }
+
+test "a surplus of any kind stays listed, if it came once a truck in transit had left" {
+  shipments = [
+    sent("A", 1, 100),
+    sent(none, 2, 100),
+    sent("C", 3, 100),
+    sent("D", 17, 100),
+    sent("E", 19, 100),
+  ]
+  (number, listed): (Text?, Str) = each(
+    ("A", "none, A booked_again"),
+    ("X", "A at 100, X unknown_receipt"),
+    (none, "A at 100, - manufacturer_correction"),
+  )
+
+  (first, last) = (booked("A", 4, 100), booked("C", 20, 100))
+  expect outline(shipments, [first, booked(number, each(17, 18, 20), 100), last])
+    == "{listed} -100, - supplier_correction 100, D in_transit 100, E in_transit 100"
+  expect outline(shipments, [first, booked(number, 16, 100), last])
+    == "C at 300, D in_transit 100, E in_transit 100"
+}
+
+test "a late receipt with no surplus, or a write-off, is settled while a truck is in transit" {
+  shipments = trucks("A B") + [sent(none, 17, -30), sent("C", 17, 100), sent("D", 17, 100)]
+  receipts = [
+    booked("A", 18, 100),
+    booked("B", 18, 90),
+    booked(none, 18, -20),
+    booked("C", 19, 100),
+  ]
+  expect outline(shipments, receipts) == "C at 270, D in_transit 100"
+}
