@@ -2,37 +2,7 @@
 
 ## Open questions about the spec
 
-1. **Is a shipment that is past its due date still in transit?** We say no. It may be lost, so it is
-   listed as overdue and treated as a counting disagreement, until someone gives it a new due date.
-2. **Can a promise arrive on its last working day if it hasn't been shipped, and the journey takes
-   longer than the time that's left?** The spec says to assume so, and also that no optimistic guess
-   may hide a shortage. We keep the date that the spec gives, and warn about that promise.
-3. **What does a reset take off a schedule?** Unless told otherwise, the same amount that it takes
-   off that side's deliveries, so a backlog carries into the new year. A side that restarts its
-   schedule from zero on its own has to say what it took off.
-4. **When does the no-change period start?** We count it from the day that each new schedule is
-   issued, and not from the day of the report.
-5. **Does an agreement settle mistakes that only cancel out?** The owner has answered, in the rules below.
-6. **What is a row with no shipment number for?** It doesn't say, so we go by the rules below. A return
-   that only one side has booked can pass for the correction of its earlier mistake, and a stray
-   receipt for the recount of an earlier shipment. So can a canceled truck in transit for the write-off
-   of a lost one. Each can hide a shortage. A column for the reason would settle it.
-7. **What count is a release in, if it was issued before `since`?** We take it to count from `since`,
-   which is right for a new part. If it's in an older count, its promises hide shortages and its demand
-   makes them up, even with the year end listed. We could instead refuse it until it has `counted_on`.
-8. **Can a receipt be dated before its shipment left?** We go by the number alone, since a supplier may
-   book late. So a stray receipt with a later truck's number has that truck arrive before it's due. We
-   could instead refuse it, or warn.
-9. **Does a blank row undo a double booking while a truck is in transit?** We say no. The second booking
-   may be that truck, and the blank row a return, so both come off the lower count. A part can then be
-   `disputed` with nothing under Disputed. Saying yes would hide that return.
-10. **Does booking an old shipment again undo the agreements since?** We say yes, so the last agreed
-    shipment moves back to before it. We could instead keep it, and list the surplus as a later difference.
-11. **What was due before the first row of the first release?** We assume what had been received. So
-    demand that's pulled forward isn't shown as a change if those goods had come already, and an old
-    backlog is, when it's first stated. We could instead require a row on the first day of issue.
-12. **May a reset's amount be negative?** We allow it, since a total can be below 0. So -100 written for
-    "took off 100" removes demand. We could instead refuse it, unless that total is below 0.
+None.
 
 ## Rules that must always hold
 
@@ -51,19 +21,29 @@
 
 - The sides agree at a shipment if they counted it alike, nothing before it is in transit, and their
   totals match with the receipts put in the supplier's order. No shipment before it may have both a
-  surplus and a receipt that was booked after this one's. Whatever came before an agreement is settled.
+  surplus and a receipt that was booked after this one's. So booking an old shipment again moves the
+  last agreement back to before it. Whatever came before an agreement is settled.
 - They don't agree at a shipment if, between their previous agreement and it, some shipment has no
   receipt, and those received more than once have more excess in all than the manufacturer's blank rows
   took off there. A blank row that adds isn't set against one that takes off.
 - Nor do they agree at a shipment if any line before it has more received than shipped, and a receipt
-  dated on or after the day that a shipment now in transit left. That includes blank rows and unknown numbers.
+  dated on or after the day that a shipment now in transit left. That includes blank rows and unknown
+  numbers.
 - Receipts with the same shipment number are added up. What's missing from a partly received shipment
   is a counting disagreement, and isn't in transit.
 - A shipment with no `due` date is due `transit_days` calendar days after it left, or on the next
-  working day. It's in transit through that day.
+  working day. It's in transit through that day. After it, one with no receipt is overdue, which is a
+  counting disagreement, until someone gives it a new due date.
+- A receipt is matched by its number alone, even if it's dated before its shipment left.
+- After the other warnings comes one for each shipment that's listed as overdue. Then comes one for each
+  shipment, agreed or not, that isn't past its due date and has any receipt dated before it left. Both
+  are in the supplier's order.
 - A receipt that the supplier's books don't confirm isn't in the lower count. If it came after a shipment
   in transit had left, it may be that shipment, so up to the quantity in transit no correction confirms
   it, and it isn't in the higher count either.
+- A blank row doesn't undo a double booking that may be a truck in transit. It may be a return, so both
+  come off the lower count. A part can then be `disputed` with nothing under Disputed.
+- A blank row doesn't say what it's for, so the next two rules guess.
 - A blank row that adds to a total is in the lower count as far as the other side counts those pieces
   too: in a blank row of its own, in a miscounted shipment that had left by then, or in an earlier
   receipt with an unknown number. It never confirms a shipment that has no receipt, or the excess of one
@@ -76,11 +56,16 @@
 - A week runs from Monday to Sunday, whichever days are worked. A Sunday names the week that it ends.
 - A promise is for arrival, so no transit time is added to it. Only the supplier's latest release
   counts. A promise that was missed comes with the next one, or never if there's none.
+- A promise keeps its date even if it's unshipped and can no longer arrive in time, with a warning.
+- A reset takes the same amount off a side's schedule as off its deliveries, so a backlog carries over,
+  unless it has a `schedule_amount`. With no amount, it restarts even a total that's below 0.
 - For the higher count, whatever it includes is taken as shipped, so no promise brings it again.
 - A release replaces the one before it from the day after its issue, or from its first row if that's
   earlier. What was already due stays due, up to the new release's first total.
 - Nothing is known to be due before the first row of a part's first release. When the next release is
-  compared with it, what had been received is taken as what was due there, up to any later total.
+  compared with it, what had been received is taken as what was due there, up to any later total. So
+  demand that's pulled forward isn't a change if those goods had come, and an old backlog is one when
+  it's first stated.
 - The no-change period runs through `no_change_days` calendar days after a release's issue. A change is
   shown while its release is the latest, or its period lasts. A change to the backlog is dated on the
   day of issue.
@@ -89,5 +74,8 @@
 - A part with no demand has the status `no demand`. Neither that nor a warning changes the exit code.
 - One bad row stops the whole run, with its file and line. That includes an unknown part or column, a
   shipment number that the supplier uses twice for a part, and a total that falls with no reset.
+- A reset with a negative `amount` or `schedule_amount` is a bad row.
+- So is a row of demand or promises whose `counted_on`, or with none its `issued`, is before the part's
+  `since`, even in a release that has been replaced, or is from after the day of the report.
 - An optional file is skipped only if the folder has nothing of that name, even with capitals.
 - A total has to fit in 64 bits, and a number of days is at most 65,535.
