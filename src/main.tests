@@ -111,7 +111,7 @@ fn three_trucks_in_december(receipts: Str) -> Rows {
 
 test "a double booking doesn't hide a lost truck when the next one arrives" with scenarios {
   rows = three_trucks_in_december("P,A,2026-12-04,100\nP,A,2026-12-05,200\nP,C,2026-12-18,300")
-  expect_summary(rows, 1, "P,disputed,2027-01-12,100,,0,0,0,1,")
+  expect_summary(rows, 1, "P,disputed,2027-01-12,100,,0,0,0,2,")
 }
 
 test "a mistyped number settles by itself, once a double booking is taken off" with scenarios {
@@ -135,9 +135,38 @@ fn unknown_receipt_on(date: Str) -> Rows {
 }
 
 test "a truck in transit that came early under a wrong number doesn't count twice" with scenarios {
-  expect_summary(unknown_receipt_on("2027-01-05"), 1, "P,disputed,2027-01-13,100,,100,0,0,2,")
+  expect_summary(unknown_receipt_on("2027-01-05"), 1, "P,disputed,2027-01-13,100,,100,0,0,3,")
 }
 
 test "a wrong number from before any truck in transit left is settled" with scenarios {
   expect_summary(unknown_receipt_on("2027-01-04"), 0, "P,covered,,,,100,0,0,0,B")
+}
+
+test "an overdue truck and a receipt that's too early are warned of last" with scenarios {
+  rows = Rows {
+    shipments: "P,A,2026-12-01,100,\nP,B,2027-01-04,200,\nP,C,2027-01-07,300,2027-01-08",
+    receipts: "P,A,2026-11-30,100\nP,C,2027-01-06,200",
+    demand: "P,2027-01-08,2027-01-08,300,",
+  }
+
+  expect_export(rows, "warnings", CommandResult {
+    exit_code: 1,
+    stdout: """
+      Part,Warning
+      P,The supplier has issued no promises.
+      P,Shipment B was due on 2027-01-07 and has no receipt. It may be late or lost.
+      P,Shipment C has a receipt from before it left on 2027-01-07.
+
+      """,
+  })
+}
+
+test "warnings about shipments change neither the status nor the exit code" with scenarios {
+  rows = Rows {
+    shipments: "P,A,2027-01-04,100,\nP,B,2027-01-07,200,",
+    receipts: "P,B,2027-01-06,100",
+    demand: "P,2027-01-08,2027-01-08,100,",
+  }
+
+  expect_summary(rows, 0, "P,covered,,,,0,100,0,2,")
 }

@@ -16,7 +16,10 @@ pub fn full(assessments: [Assessment], today: Day) -> Text {
 fn section(assessment: Assessment) -> Text {
   var text = "\n== {printf.replace_control_chars(assessment.part.name)} ==\n"
   text.add("{outlook(assessment)}\n{last_agreed(assessment)}\n")
-  for warning in warnings(assessment) { text.add("Warning: {warning}\n") }
+  for warning in warnings(assessment) {
+    text.add("Warning: {printf.replace_control_chars(warning)}\n")
+  }
+
   text.add("\n{tables.totals(assessment).aligned()}")
   text.add(titled("Differences since the last agreement", tables.differences(assessment)))
   text.add(titled("Demand changed inside the no-change period", tables.changes(assessment)))

@@ -26,6 +26,15 @@ test "a name can't send codes to the terminal" {
   expect not report.contains("\u{1b}")
 }
 
+test "a shipment's number in a warning can't send codes to the terminal" {
+  report = report_on(Rows {
+    shipments: "P,\u{1b}A,2027-01-04,5,\nP,\u{1b}B,2027-01-07,9,",
+    receipts: "P,\u{1b}B,2027-01-06,4",
+  })
+
+  expect report.count("Warning: Shipment \u{fffd}") == 2 and not report.contains("\u{1b}")
+}
+
 test "any dates and totals are reported on or refused, and never crash" (
   dates: [time.Date; 6],
   totals: [Int; 6],

@@ -1,7 +1,7 @@
 // What the forecast took for granted, or left out, that a planner should check.
 
 import ./assess { Assessment }
-import ./calendar { show_day }
+import ./calendar { Day, show_day }
 
 pub fn warnings(assessment: Assessment) -> List<Text> {
   var found = List<Text>()
@@ -21,7 +21,7 @@ pub fn warnings(assessment: Assessment) -> List<Text> {
     found.push("Left out {part.later_rows.with_noun("row", "rows")} from after {show_day(today)}.")
   }
 
-  found
+  found + overdue_shipments(assessment) + early_receipts(assessment)
 }
 
 // After a reset that nobody listed, a new schedule looks as if it had all been delivered already.
@@ -52,4 +52,40 @@ fn promises_end(assessment: Assessment) -> Text? {
   last = assessment.part.promises.points.last() else return "The supplier has issued no promises."
   if shortage.day <= last.day { return none }
   "The supplier's promises end on {show_day(last.day)}, before the shortage."
+}
+
+fn overdue_shipments(assessment: Assessment) -> List<Text> {
+  var found = List<Text>()
+  for line in assessment.books.differences {
+    if line.status(assessment.today) is not :overdue { continue }
+    number = line.number else panic("an overdue shipment has a number")
+    due = line.due else panic("an overdue shipment has a due date")
+    found.push(
+      "Shipment {number} was due on {show_day(due)} and has no receipt. It may be late or lost."
+    )
+  }
+
+  found
+}
+
+// Such a receipt may be for other goods, while its shipment is still on the road.
+fn early_receipts(assessment: Assessment) -> List<Text> {
+  Assessment { part, today, .. } = assessment
+  var left_on = Map<Text, Day>(), early = Set<Text>()
+  for shipment in part.shipments {
+    if shipment.due >= today and shipment.booking.number is some(number) {
+      left_on[number] = shipment.booking.day
+    }
+  }
+
+  for receipt in part.receipts {
+    if receipt.number is some(number) and left_on.get(number) is some(left) and receipt.day < left {
+      early.add(number)
+    }
+  }
+
+  left_on.retain((number, _) => early.has(number))
+  left_on.map(
+    (number, left) => "Shipment {number} has a receipt from before it left on {show_day(left)}."
+  )
 }

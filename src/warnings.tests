@@ -51,3 +51,47 @@ test "what isn't counted is mentioned" {
     "Left out 1 row from after 2027-01-08.",
   ]
 }
+
+test "each overdue truck, and then each early receipt, is named once, in the supplier's order" {
+  rows = Rows {
+    shipments: """
+      P,Z,2026-12-01,10,2027-01-08
+      P,Y,2026-12-01,20,2027-01-07
+      P,B,2026-12-08,30,
+      P,A,2027-01-07,40,
+      P,C,2027-01-07,50,2027-01-08
+      """,
+    receipts: """
+      P,A,2026-11-27,3
+      P,Z,2026-11-30,13
+      P,A,2027-01-06,16
+      P,A,2027-01-08,20
+      P,C,2027-01-09,30
+      """,
+  }
+
+  expect warnings_for(rows) == [
+    "Left out 1 row from after 2027-01-08.",
+    "Shipment Y was due on 2027-01-07 and has no receipt. It may be late or lost.",
+    "Shipment B was due on 2026-12-11 and has no receipt. It may be late or lost.",
+    "Shipment Z has a receipt from before it left on 2026-12-01.",
+    "Shipment A has a receipt from before it left on 2027-01-07.",
+  ]
+}
+
+test "a truck that an agreement has settled isn't chased" {
+  expect warnings_for(Rows {
+    shipments: "P,A,2026-12-01,10,\nP,B,2026-12-08,20,",
+    receipts: "P,X,2026-12-04,10\nP,B,2026-12-11,20",
+  }).is_empty()
+}
+
+test "a receipt isn't early on the day of leaving, for a truck that's past due, or in a blank row" {
+  (shipments, receipts) = each(
+    ("P,A,2027-01-07,10,", "P,A,2027-01-07,10"),
+    ("P,A,2027-01-07,10,2027-01-07", "P,A,2027-01-06,10"),
+    ("P,,2027-01-07,10,", "P,,2027-01-06,10"),
+  )
+
+  expect warnings_for(Rows { shipments, receipts }).is_empty()
+}
