@@ -170,3 +170,35 @@ test "warnings about shipments change neither the status nor the exit code" with
 
   expect_summary(rows, 0, "P,covered,,,,0,100,0,2,")
 }
+
+test "a release from before the agreed date is refused until it has counted_on" with scenarios {
+  rows = Rows {
+    parts: "P,2027-01-01,3,10",
+    demand: "P,2027-01-01,2027-01-15,100,",
+    promises: "P,2026-12-31,2027-W02,5000,",
+  }
+
+  expect_export(
+    rows,
+    "summary",
+    refused(
+      "promises.csv, line 2: 2026-12-31 is before the agreed date, so this may be in an older count; give the total as counted from since, 2027-01-01, and put that date under counted_on"
+    ),
+  )
+  expect_summary(
+    Rows { ..rows, promises: "P,2026-12-31,2027-W02,60,2027-01-01" },
+    1,
+    "P,short,2027-01-15,40,2027-01-15,0,0,0,0,",
+  )
+}
+
+test "a reset with a negative amount is refused, with its place" with scenarios {
+  rows = Rows {
+    shipments: "P,A,2026-12-01,100,",
+    receipts: "P,A,2026-12-04,100",
+    demand: "P,2027-01-08,2027-01-12,200,",
+    resets: "manufacturer,2026-12-31,P,-100,",
+  }
+
+  expect_export(rows, "summary", refused("resets.csv, line 2: amount: can't be negative"))
+}

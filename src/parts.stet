@@ -135,15 +135,27 @@ fn PartRows.day_in_count(self, date: time.Date, source: Source) -> Day {
   date.day_number()
 }
 
+// The books begin on the agreed date, so they can't convert a total from an older count.
+fn PartRows.day_counted_on(self, date: time.Date, source: Source) -> Day {
+  if date < @terms.since {
+    fail source.problem(
+      "{date} is before the agreed date, so this may be in an older count; give the total as counted from since, {@terms.since}, and put that date under counted_on"
+    )
+  }
+
+  date.day_number()
+}
+
 fn Catalog.add_schedules(edit self, sheets: Sheets) {
   for Row { source, cells } in sheets.rows<DemandCells>(:demand) {
     edit rows = @find(cells.part, source)
+    counted_on = rows.day_counted_on(cells.counted_on else cells.issued, source)
     rows.manufacturer.schedule.push(ScheduleRow {
       source,
       issued: cells.issued.day_number(),
       day: cells.date.day_number(),
       total: cells.total,
-      counted_on: (cells.counted_on else cells.issued).day_number(),
+      counted_on,
     })
   }
 
@@ -151,12 +163,13 @@ fn Catalog.add_schedules(edit self, sheets: Sheets) {
     week = Week.parse(cells.week)
       else fail source.problem("week: must be a week such as 2027-W02, or a date in it")
     edit rows = @find(cells.part, source)
+    counted_on = rows.day_counted_on(cells.counted_on else cells.issued, source)
     rows.supplier.schedule.push(ScheduleRow {
       source,
       issued: cells.issued.day_number(),
       day: week.monday,
       total: cells.total,
-      counted_on: (cells.counted_on else cells.issued).day_number(),
+      counted_on,
     })
   }
 }
@@ -165,6 +178,9 @@ fn Catalog.add_schedules(edit self, sheets: Sheets) {
 fn Catalog.add_resets(edit self, sheets: Sheets) {
   var seen = Set<(Side, Day, Text?)>()
   for Row { source, cells } in sheets.rows<ResetCells>(:resets) {
+    check_amount("amount", cells.amount, source)
+    check_amount("schedule_amount", cells.schedule_amount, source)
+
     day: Day = cells.date.day_number()
     if seen.has((cells.side, day, cells.part)) { fail source.problem("this reset is listed twice") }
     seen.add((cells.side, day, cells.part))
@@ -179,6 +195,11 @@ fn Catalog.add_resets(edit self, sheets: Sheets) {
       fail source.problem("a reset with an amount has to name its part")
     }
   }
+}
+
+// -100 written for "took off 100" would remove demand.
+fn check_amount(column: Str, amount: Int?, source: Source) {
+  if amount is some(given) and given < 0 { fail source.problem("{column}: can't be negative") }
 }
 
 fn PartRows.side(self, side: Side) -> edit SideRows {

@@ -105,3 +105,42 @@ test "dates that can't be right are refused" {
   expect refusal(Rows { calendar: "monday,no\ntuesday,no\nwednesday,no\nthursday,no\nfriday,no" })
     == "calendar 1: no day of the week is a working day"
 }
+
+test "a schedule's row that may be in a count from before the agreed date is refused" {
+  (issued, counted_on) =
+    each(("2025-12-31", ""), ("2026-01-01", "2025-12-31"), ("2027-01-09", "2025-12-31"))
+  rows = "P,2027-01-08,2027-01-12,5,\nP,{issued},2027-01-12,5,{counted_on}"
+  message = "2025-12-31 is before the agreed date, so this may be in an older count; give the total as counted from since, 2026-01-01, and put that date under counted_on"
+  expect refusal(Rows { demand: rows }) == "demand 3: {message}"
+  expect refusal(Rows { promises: rows }) == "promises 3: {message}"
+}
+
+test "a total that's counted on the agreed date is taken as written, whatever the resets" {
+  loaded = part(Rows {
+    receipts: "P,A,2026-01-01,3",
+    demand: each("P,2025-12-01,2027-01-12,5,2026-01-01", "P,2026-01-01,2027-01-12,5,"),
+    resets: "manufacturer,2025-12-31,,,\nmanufacturer,2026-01-01,,,",
+  })
+
+  expect loaded.releases[0].schedule == totals([(on("2027-01-12"), 5)])
+}
+
+test "a reset may take off 0, but no less" {
+  start = "{each("supplier", "manufacturer")},{each("2026-12-31", "2027-12-31")},P"
+  expect refusal(Rows { resets: "{start},-1,{each("", "5")}" })
+    == "resets 2: amount: can't be negative"
+  expect refusal(Rows { resets: "{start},{each("", "5")},-1" })
+    == "resets 2: schedule_amount: can't be negative"
+  expect refusal(Rows { resets: "{start},0,0" }) == "accepted"
+}
+
+test "a reset with no amount restarts a total that's below 0" {
+  loaded = part(Rows {
+    receipts: "P,,2026-12-04,-30\nP,A,2027-01-05,100",
+    demand: "P,2027-01-04,2027-01-12,130,",
+    resets: "manufacturer,2026-12-31,,,",
+  })
+
+  expect loaded.receipts.map(each => each.quantity) == [-30, 100]
+  expect loaded.releases[0].schedule.points[0].total == 100
+}
