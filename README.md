@@ -24,6 +24,8 @@ The report begins with a summary, and goes on to explain each part ([all of it](
 - **Really short** is the first date that's short even if the higher count is right. A part with no
   such date is only `disputed`, so a recount may be all that it needs.
 - **Disputed** is the gap that goods in transit don't explain. It's positive if the supplier counts more.
+- **Warnings** say what to check, such as an overdue truck that may need chasing, or a receipt from
+  before its truck left. They change neither the status nor the exit code.
 
 `--as-of` defaults to today, and `--part` can be repeated. `--csv` prints one table for a spreadsheet:
 `summary`, `differences`, `changes`, `schedules` or `warnings`. The exit code is 1 if a part runs short
@@ -48,9 +50,25 @@ The folder holds UTF-8 CSV files, as in [example/](example). Dates are like 2027
 - A part's rows with the same `issued` date are one release. Keep the earlier releases in demand.csv,
   since changes are found by comparing each with the one before.
 - A reset with no `part` is for every part. With no `amount`, that side's shipments or receipts restart
-  from zero. Its schedule loses the same amount, unless `schedule_amount` gives another.
+  from zero. Its schedule loses the same amount, unless `schedule_amount` gives another. Neither can be
+  negative.
 - A release's totals are in the count that was in use when it was issued, even past a year end. For a
   row that isn't, put a date from the year that it counts in under `counted_on`.
+- A row that's counted on a day before `since`, or with no `counted_on` was issued before it, is refused.
+  Give its total as counted from `since`, and put that date under `counted_on`.
+
+## What it can't tell you
+
+Matching totals don't count as an agreement while a double booking may stand in for a truck with no
+receipt, or a surplus may be a truck that's still in transit. But there are limits:
+
+- Other mistakes that cancel out are still settled by an agreement, and a blank row's purpose is a guess.
+  Either can hide a shortage. A stray receipt can pass for a lost truck, for instance, and a return for
+  the correction of a double booking.
+- A truck that was booked under another truck's number stays in dispute, until you correct the number on
+  its receipt. But if that other truck was lost, and was the same size, the receipt passes for it.
+- A part can be `covered` by a promise that can no longer arrive in time, with only a warning.
+- Changes from a part's first release are exact only if it has a row on its day of issue.
 
 ## What's proved and what's tested
 
@@ -69,7 +87,7 @@ Proved of a part's whole assessment, for any shipments, receipts, releases and d
 - An unconfirmed receipt can't make up for goods that are missing from a shipment since the last
   agreement. They stay out of the lower count, except as far as the supplier's blank rows take off more
   than the manufacturer's, or a blank receipt is dated no earlier than a partly received shipment left.
-  Those are read as a write-off and a recount, which may be wrong (questions 5 and 6 in NOTES.md).
+  Those are read as a write-off and a recount, which may be wrong.
 - The higher count is at least either total less what's in transit, and no more than one of the books
   says has arrived. If the only differences are goods in transit, both counts are what was received.
 - The differences add up to the whole gap, and include every shipment since the last agreement that
@@ -88,12 +106,18 @@ Proved of single steps. What's passed to them is only tested.
 - No part that's loaded has two shipments with the same number, which the proofs above need.
 - A promise is dated on its week's last working day, or on the first one after a week that has none.
   Reading the calendar and telling a date's weekday are only tested.
+- An agreement settles trucks that have no receipt only as far as something other than a double booking
+  could account for them: receipts with an unknown number or none, overcounts in a single receipt, and
+  what the supplier's blank rows take off. That's in total, over all that's settled.
+- No agreement settles a surplus whose last receipt is from the day that a truck in transit left, or later.
+  The lower count leaves out at least the largest such surplus, up to what's in transit. For this rule and
+  the one above, a line's number of receipts and the date of its last are only tested.
 - Rebasing changes no day's balance.
 
-Only tested: reading the files, choosing the last agreed shipment, the reason for each difference, the
-dates and amounts that blank rows and unknown receipts are listed with, the exact counts within the
-limits above (so returns, the supplier's upward corrections and receipts that may be goods in transit),
-the status, the exit code, the warnings, the rest of the rebased table and the report.
+Only tested: reading the files, the rest of choosing the last agreed shipment, the reason for each
+difference, the dates and amounts that blank rows and unknown receipts are listed with, the exact counts
+within the limits above (so returns, the supplier's upward corrections and receipts that may be goods in
+transit), the status, the exit code, the warnings, the rest of the rebased table and the report.
 
 Generated histories are compared with a day-by-day model. They have miscounts, losses, corrections,
 returns, double bookings, split receipts, wrong numbers, many releases, `counted_on` and resets. The

@@ -118,8 +118,8 @@ pub fn History.really_arrived(self) -> Int {
   })
 }
 
-// The pieces in blank rows that can pass for a correction of something else (NOTES.md, question 6):
-// those that only one side has booked, and the supplier's for a truck that hasn't come.
+// The pieces in blank rows that can pass for a correction of something else: those that only one
+// side has booked, and the supplier's for a truck that hasn't come.
 pub fn History.misleading(self) -> Int {
   early =
     @trucks.filter(truck => truck.left + truck.delay > today and truck.corrected_after is not none)
