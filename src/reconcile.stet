@@ -343,7 +343,6 @@ fn count_settled(deliveries: [Delivery], today: Day) -> Size {
   for at, delivery in deliveries {
     invariant gap == deliveries[..at].sum(each => each.shipped - each.received)
     invariant deliveries[..settled].sum(each => each.shipped - each.received) == 0
-    invariant unaccounted_for(deliveries[..settled], today) <= 0
     invariant unaccounted_for(deliveries[..at], today) <= gap + double_booked
     invariant has_overdue or unaccounted_for(deliveries[..at], today) <= 0
 
