@@ -16,6 +16,11 @@ None.
 7. Since the last agreement, an unconfirmed receipt never makes up for goods that are missing elsewhere.
 8. A double booking that the manufacturer hasn't taken off never makes up for a truck with no receipt,
    however many good shipments follow.
+9. If every row of the shipping plan arrives by its Needed date, no day is short by the lower count, and
+   every `normal` row is due by then.
+10. The plan never asks for a pack more, or a departure sooner, than that takes. It counts goods in
+    transit exactly once.
+11. Resetting either side's running total changes nothing in the plan but Supplier total.
 
 ## Other rules
 
@@ -77,5 +82,10 @@ None.
 - A reset with a negative `amount` or `schedule_amount` is a bad row.
 - So is a row of demand or promises whose `counted_on`, or with none its `issued`, is before the part's
   `since`, even in a release that has been replaced, or is from after the day of the report.
+- In `pickup_days`, a weekday may be repeated, and so may the spaces. A tab between names is a bad row.
+- Pickup days that are never worked aren't a bad row. All of that part's plan is then `express`.
+- The plan's Supplier total starts from the supplier's own total, with any disputed or overdue pieces.
+  Only a reset's `amount` counts there, so one with just a `schedule_amount` restarts it from 0. An
+  amount that's more than the total takes it below 0.
 - An optional file is skipped only if the folder has nothing of that name, even with capitals.
-- A total has to fit in 64 bits, and a number of days is at most 65,535.
+- A total or a pack has to fit in 64 bits, and a number of days is at most 65,535.
