@@ -18,6 +18,21 @@ pub table Weekday {
 // Returns 0 for a Monday, up to 6 for a Sunday. Day 0 was a Thursday.
 fn days_since_monday(day: Day) -> Int { (day + 3).floor_mod(7) }
 
+// A choice of days of the week. Monday comes first.
+pub data Weekdays { chosen: [Bool; 7] = [true; 7] }
+
+// Reads names in any case, with spaces between them.
+pub fn Weekdays.parse(text: Str) -> Weekdays? {
+  var chosen = [false; 7]
+  for name in text.split(' ') {
+    if not name.is_empty() {
+      chosen[Int(try Weekday.from_name(name.lower_ascii()))] = true
+    }
+  }
+
+  Weekdays { chosen }
+}
+
 pub fn show_day(day: Day) -> Text {
   number = time.DayNumber.of(day) else {
     return if day < 0 { "before 0000-01-01" } else { "after 9999-12-31" }

@@ -27,6 +27,7 @@ pub fn totals(points: [(Day, Int)]) -> Schedule {
 
 // The files for one part, P, which takes 3 days to arrive and has a no-change period of 7.
 pub data Rows {
+  part_columns: Text = "part,since,transit_days,no_change_days",
   parts: Text = "P,2026-01-01,3,7",
   shipments: Text = "",
   receipts: Text = "",
@@ -36,9 +37,18 @@ pub data Rows {
   calendar: Text = "",
 }
 
+// Gives the one part the optional columns of parts.csv.
+pub fn Rows.with_terms(self, pack: Str = "", pickup_days: Str = "") -> Rows {
+  Rows {
+    ..self,
+    part_columns: "{@part_columns},pack,pickup_days",
+    parts: "{@parts},{pack},{pickup_days}",
+  }
+}
+
 pub fn Rows.sheets(self) -> Sheets {
   var texts = Map<Sheet, Text>()
-  texts[:parts] = "part,since,transit_days,no_change_days\n{@parts}"
+  texts[:parts] = "{@part_columns}\n{@parts}"
   texts[:shipments] = "part,shipment,date,total,due\n{@shipments}"
   texts[:receipts] = "part,shipment,date,total\n{@receipts}"
   texts[:demand] = "part,issued,date,total,counted_on\n{@demand}"

@@ -1,14 +1,14 @@
 // Checks the rows of the files, and turns them into each part's history, with the resets undone.
 
 import time
-import ./calendar { Calendar, Day, Week, Weekday, show_day }
+import ./calendar { Calendar, Day, Week, Weekday, Weekdays, show_day }
 import ./demand { Release }
 import ./reconcile { Booking, Shipment }
 import ./resets { Count, Reset }
 import ./schedule { Point, Quantity, Schedule }
 import ./sheets {
-  BadInput, CalendarCells, DemandCells, PartCells, PromiseCells, ReceiptCells, ResetCells, Row,
-  Sheets, ShipmentCells, Side, Source,
+  BadInput, CalendarCells, DemandCells, Pack, PartCells, PromiseCells, ReceiptCells, ResetCells,
+  Row, Sheets, ShipmentCells, Side, Source,
 }
 
 // All that's known of one part today. Every total counts from `since`.
@@ -17,6 +17,8 @@ pub data Part {
   since: Day,
   transit_days: u16,
   no_change_days: u16,
+  pack: Pack,
+  pickup_days: Weekdays,
   shipments: List<Shipment>,
   receipts: List<Booking>,
   reset_from_shipped: Quantity,  // What the resets so far have taken off each side's own total.
@@ -41,6 +43,7 @@ type SideRows {
 
 type PartRows {
   terms: PartCells,
+  pickup_days: Weekdays,
   manufacturer: SideRows = SideRows {},
   supplier: SideRows = SideRows {},
 }
@@ -98,8 +101,15 @@ fn Catalog.add_parts(edit self, sheets: Sheets) {
       fail source.problem("the part \"{cells.part}\" is listed twice")
     }
 
-    @parts[cells.part] = PartRows { terms: cells }
+    pickup_days = read_pickup_days(cells.pickup_days, source)
+    @parts[cells.part] = PartRows { terms: cells, pickup_days }
   }
+}
+
+fn read_pickup_days(cell: Text?, source: Source) -> Weekdays {
+  names = cell else return Weekdays {}
+  Weekdays.parse(names)
+    else fail source.problem("pickup_days: must be weekdays, such as tuesday thursday")
 }
 
 fn Catalog.add_books(edit self, sheets: Sheets) {
@@ -213,7 +223,7 @@ fn build_part(edit rows: PartRows, calendar: Calendar, today: Day) -> Part {
   claim if succeeds { reconcile.has_distinct_numbers(result.shipments) }
 
   later_rows = rows.manufacturer.keep_until(today) + rows.supplier.keep_until(today)
-  PartRows { terms, manufacturer, supplier } = rows
+  PartRows { terms, pickup_days, manufacturer, supplier } = rows
   check_numbers(supplier.book)
 
   var shipments = List<Shipment>()
@@ -228,6 +238,8 @@ fn build_part(edit rows: PartRows, calendar: Calendar, today: Day) -> Part {
     since: terms.since.day_number(),
     transit_days: terms.transit_days,
     no_change_days: terms.no_change_days,
+    pack: terms.pack else 1,
+    pickup_days,
     shipments,
     receipts: manufacturer.bookings(),
     reset_from_shipped: supplier.count().delivered(0, today),

@@ -144,3 +144,25 @@ test "a reset with no amount restarts a total that's below 0" {
   expect loaded.receipts.map(each => each.quantity) == [-30, 100]
   expect loaded.releases[0].schedule.points[0].total == 100
 }
+
+test "with no pack or pickup days, single pieces leave on any day" {
+  loaded = part(each(Rows {}, Rows {}.with_terms(), Rows {}.with_terms(" ", " ")))
+  expect loaded.pack == 1 and loaded.pickup_days.chosen == [true; 7]
+}
+
+test "pickup days may be in any case and order" {
+  loaded = part(Rows {}.with_terms("48", each("tuesday sunday", " SUNDAY  Tuesday sunday")))
+  expect loaded.pack == 48
+  expect loaded.pickup_days.chosen == [false, true, false, false, false, false, true]
+}
+
+test "any other pack or pickup days are refused" {
+  for pack in ["0", "-1", "1.5", "1e3", "box", `"1,000"`] {
+    expect refusal(Rows {}.with_terms(pack)).starts_with("parts 2: pack: must be a whole number")
+  }
+
+  for days in ["tue", "monday 2", "2027-01-12", `"monday,friday"`, "monday\tfriday"] {
+    expect refusal(Rows {}.with_terms(pickup_days: days))
+      == "parts 2: pickup_days: must be weekdays, such as tuesday thursday"
+  }
+}

@@ -4,7 +4,7 @@ import csv
 import time
 
 pub table Sheet | is_optional: Bool | optional_columns: List<Text> {
-  parts         | false             | []
+  parts         | false             | ["pack", "pickup_days"]
   shipments     | false             | ["due"]
   receipts      | false             | []
   demand        | false             | ["counted_on"]
@@ -26,8 +26,17 @@ pub data Row<T> { source: Source, cells: T }
 
 pub type Side = manufacturer | supplier
 pub type Answer = yes | no
+pub type Pack = Int where it >= 1, "must be a whole number from 1"
 
-pub data PartCells { part: Text, since: time.Date, transit_days: u16, no_change_days: u16 }
+pub data PartCells {
+  part: Text,
+  since: time.Date,
+  transit_days: u16,
+  no_change_days: u16,
+  pack: Pack?,
+  pickup_days: Text?,
+}
+
 pub data ShipmentCells { part: Text, shipment: Text?, date: time.Date, total: Int, due: time.Date? }
 pub data ReceiptCells { part: Text, shipment: Text?, date: time.Date, total: Int }
 
