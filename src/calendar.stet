@@ -62,7 +62,7 @@ pub fn Week.parse(text: Str) -> Week? {
 
 fn Week.around(day: Day) -> Week { Week { monday: day - days_since_monday(day) } }
 
-// The days on which the manufacturer takes deliveries.
+// The days on which the manufacturer takes deliveries. The supplier is taken to work the same ones.
 pub data Calendar {
   weekdays: [Bool; 7] = [true, true, true, true, true, false, false],  // Monday comes first.
   exceptions: Map<Day, Bool> = Map(),  // Holidays are false, and extra working days are true.
@@ -84,6 +84,25 @@ pub fn Calendar.first_working_day(self, from: Day) -> Day {
   }
 
   day
+}
+
+pub fn Calendar.last_working_day(self, through: Day) -> Day {
+  var day = through
+  while not @is_working(day) { day -= 1 }
+  day
+}
+
+// A pickup on a holiday is skipped, not moved.
+pub fn Calendar.has_pickup(self, pickup_days: Weekdays, day: Day) -> Bool {
+  pickup_days.chosen[days_since_monday(day)] and @is_working(day)
+}
+
+pub fn Calendar.last_pickup(self, pickup_days: Weekdays, from: Day, through: Day) -> Day? {
+  for day in reverse from..through + 1 {
+    if @has_pickup(pickup_days, day) { return day }
+  }
+
+  none
 }
 
 // Returns the day on which a promise for this week is assumed to arrive, which is its last working

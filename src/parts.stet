@@ -19,6 +19,7 @@ pub data Part {
   no_change_days: u16,
   pack: Pack,
   pickup_days: Weekdays,
+  calendar: Frozen<Calendar>,
   shipments: List<Shipment>,
   receipts: List<Booking>,
   reset_from_shipped: Quantity,  // What the resets so far have taken off each side's own total.
@@ -55,7 +56,7 @@ pub fn load(sheets: Sheets, today: Day) -> List<Part> {
     every part in result { reconcile.has_distinct_numbers(part.shipments) }
   }
 
-  calendar = read_calendar(sheets)
+  calendar = Frozen.of(read_calendar(sheets))
   var catalog = Catalog {}
   catalog.add_parts(sheets)
   catalog.add_books(sheets)
@@ -219,7 +220,7 @@ fn PartRows.side(self, side: Side) -> edit SideRows {
   }
 }
 
-fn build_part(edit rows: PartRows, calendar: Calendar, today: Day) -> Part {
+fn build_part(edit rows: PartRows, calendar: Frozen<Calendar>, today: Day) -> Part {
   claim if succeeds { reconcile.has_distinct_numbers(result.shipments) }
 
   later_rows = rows.manufacturer.keep_until(today) + rows.supplier.keep_until(today)
@@ -240,6 +241,7 @@ fn build_part(edit rows: PartRows, calendar: Calendar, today: Day) -> Part {
     no_change_days: terms.no_change_days,
     pack: terms.pack else 1,
     pickup_days,
+    calendar,
     shipments,
     receipts: manufacturer.bookings(),
     reset_from_shipped: supplier.count().delivered(0, today),
