@@ -24,6 +24,7 @@ pub data Part {
   receipts: List<Booking>,
   reset_from_shipped: Quantity,  // What the resets so far have taken off each side's own total.
   reset_from_received: Quantity,
+  coming_resets: List<Reset>,  // The supplier's, from the end of today on, in order.
   releases: List<Release>,
   promises: Schedule,  // The supplier's latest release, by the day that each is assumed to arrive.
   later_rows: Int,     // How many rows were left out for being dated or issued after today.
@@ -246,6 +247,7 @@ fn build_part(edit rows: PartRows, calendar: Frozen<Calendar>, today: Day) -> Pa
     receipts: manufacturer.bookings(),
     reset_from_shipped: supplier.count().delivered(0, today),
     reset_from_received: manufacturer.count().delivered(0, today),
+    coming_resets: supplier.resets_from(today),
     releases: manufacturer.releases(today),
     promises: Schedule {
       points: weekly.map(week => Point {
@@ -294,6 +296,10 @@ fn check_numbers(shipments: [BookRow]) {
 
 fn SideRows.count(self) -> Count {
   Count(@resets.values(), @book.map(row => Point { day: row.day, total: row.total }))
+}
+
+fn SideRows.resets_from(self, today: Day) -> List<Reset> {
+  @resets.values().filter(reset => reset.day >= today).sorted_by(reset => reset.day)
 }
 
 // Returns a booking for each row of the book, with the quantity by which its total rose.
