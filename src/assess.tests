@@ -8,6 +8,7 @@ import ./helpers { Rows, on }
 import ./history { History, Line, PastDay, Pieces, today, total }
 import ./plans { Moved, NearDay, Plan, last_day }
 import ./rebase
+import ./shipping
 
 // What a reset takes off: the closing total, one stated amount, or one each for books and schedule.
 type Style = closing | stated(Pieces) | separate(Pieces, Pieces)
@@ -277,7 +278,11 @@ test "rolling releases are followed as the model says" (seed: u64) {
   }
 }
 
-test "resets change nothing in any exported table" (
+fn plan_without_totals(found: Assessment) -> List<shipping.Row> {
+  shipping.plan(found).map(row => shipping.Row { ..row, supplier_total: 0 })
+}
+
+test "resets change nothing in any exported table, but for the plan's Supplier total" (
   story: Story,
   supplier_ends: List<YearEnd>,
   manufacturer_ends: List<YearEnd>,
@@ -285,7 +290,11 @@ test "resets change nothing in any exported table" (
   plain = [story.written().assessment()]
   reset = [story.written(supplier_ends, manufacturer_ends).assessment()]
   for choice in Export.all {
-    expect export.as_csv(choice, reset) == export.as_csv(choice, plain)
+    if choice is :plan {
+      expect plan_without_totals(reset[0]) == plan_without_totals(plain[0])
+    } else {
+      expect export.as_csv(choice, reset) == export.as_csv(choice, plain)
+    }
   }
 }
 

@@ -6,7 +6,7 @@ import ./assess { Assessment }
 import ./tables
 import ./warnings { warnings }
 
-pub type Export = summary | differences | changes | schedules | warnings
+pub type Export = summary | differences | changes | schedules | warnings | plan
 
 pub fn as_csv(export: Export, assessments: [Assessment]) -> Text {
   match export {
@@ -21,6 +21,7 @@ pub fn as_csv(export: Export, assessments: [Assessment]) -> Text {
       assessments,
       each => warnings(each).map(text => List.filled(1, text)),
     )
+    :plan => by_part(tables.plan_columns(), assessments, each => tables.plan(each).rows)
   }
 }
 

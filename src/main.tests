@@ -202,3 +202,166 @@ test "a reset with a negative amount is refused, with its place" with scenarios 
 
   expect_export(rows, "summary", refused("resets.csv, line 2: amount: can't be negative"))
 }
+
+fn expect_plan(rows: Rows, exit_code: u8, lines: Str) {
+  header = "Part,Ship on,Freight,Quantity,Supplier total,Needed,Really needed,Not promised"
+  expect_export(rows, "plan", CommandResult { exit_code, stdout: "{header}\n{lines}\n" })
+}
+
+test "the plan ships each piece on the last day that's in time" with scenarios {
+  rows = Rows {
+    parts: "P,2026-09-01,3,10",
+    shipments: "P,A,2026-12-01,100,\nP,B,2027-01-07,200,",
+    receipts: "P,A,2026-12-04,100",
+    demand: """
+      P,2027-01-08,2027-01-11,200,
+      P,2027-01-08,2027-01-12,250,
+      P,2027-01-08,2027-01-13,300,
+      P,2027-01-08,2027-01-14,360,
+      P,2027-01-08,2027-01-18,400,
+      """,
+    promises: "P,2027-01-04,2027-W02,380,",
+  }
+
+  expect_plan(rows, 1, """
+    P,2027-01-08,normal,100,300,2027-01-12,2027-01-12,100
+    P,2027-01-11,normal,60,360,2027-01-14,2027-01-14,60
+    P,2027-01-15,normal,40,400,2027-01-18,2027-01-18,20
+    """)
+}
+
+test "the plan asks for whole packs" with scenarios {
+  rows = Rows {
+    part_columns: "part,since,transit_days,no_change_days,pack",
+    parts: "P,2026-09-01,3,10,48",
+    shipments: "P,A,2026-12-01,100,",
+    receipts: "P,A,2026-12-04,100",
+    demand: """
+      P,2027-01-08,2027-01-14,150,
+      P,2027-01-08,2027-01-15,190,
+      P,2027-01-08,2027-01-18,196,
+      P,2027-01-08,2027-01-19,197,
+      """,
+    promises: "P,2027-01-04,2027-W02,300,",
+  }
+
+  expect_plan(rows, 1, """
+    P,2027-01-11,normal,96,196,2027-01-14,2027-01-14,96
+    P,2027-01-15,normal,48,244,2027-01-19,2027-01-19,0
+    """)
+}
+
+test "a covered part can have an express row" with scenarios {
+  rows = Rows {
+    parts: "P,2026-09-01,3,10",
+    shipments: "P,A,2026-12-01,100,",
+    receipts: "P,A,2026-12-04,100",
+    demand: "P,2027-01-08,2027-01-08,600,\nP,2027-01-08,2027-01-11,700,",
+    promises: "P,2027-01-04,2027-W01,700,",
+  }
+
+  expect_plan(rows, 0, """
+    P,2027-01-08,express,500,600,2027-01-08,2027-01-08,0
+    P,2027-01-08,normal,100,700,2027-01-11,2027-01-11,0
+    """)
+}
+
+test "the plan covers a dispute, and says when each row is really needed" with scenarios {
+  rows = Rows {
+    parts: "P,2026-09-01,3,10",
+    shipments: "P,A,2026-12-01,100,\nP,B,2026-12-14,200,",
+    receipts: "P,A,2026-12-04,100\nP,B,2026-12-17,170",
+    demand: """
+      P,2027-01-08,2027-01-12,190,
+      P,2027-01-08,2027-01-14,250,
+      P,2027-01-08,2027-01-18,270,
+      """,
+  }
+
+  expect_plan(rows, 1, """
+    P,2027-01-08,normal,20,220,2027-01-12,2027-01-14,20
+    P,2027-01-11,normal,60,280,2027-01-14,2027-01-14,60
+    P,2027-01-15,normal,20,300,2027-01-18,,20
+    """)
+}
+
+test "the plan's totals follow the supplier's past and coming resets" with scenarios {
+  rows = Rows {
+    parts: "P,2026-09-01,3,10",
+    shipments: "P,A,2026-09-21,1000,\nP,B,2026-12-14,200,",
+    receipts: "P,A,2026-09-24,1000\nP,B,2026-12-17,1200",
+    demand: """
+      P,2027-01-08,2027-01-14,50,
+      P,2027-01-08,2027-01-15,80,
+      P,2027-01-08,2027-01-18,120,
+      """,
+    promises: "P,2027-01-04,2027-W02,270,",
+    resets: """
+      supplier,2026-09-30,P,,
+      manufacturer,2026-12-31,P,,
+      supplier,2027-01-12,P,,
+      """,
+  }
+
+  expect_plan(rows, 1, """
+    P,2027-01-11,normal,50,250,2027-01-14,2027-01-14,50
+    P,2027-01-12,normal,30,280,2027-01-15,2027-01-15,10
+    P,2027-01-15,normal,40,40,2027-01-18,2027-01-18,40
+    """)
+}
+
+test "the plan keeps to pickup days and working days" with scenarios {
+  rows = Rows {
+    part_columns: "part,since,transit_days,no_change_days,pack,pickup_days",
+    parts: "P,2026-09-01,3,10,,tuesday thursday",
+    shipments: "P,A,2026-12-01,100,",
+    receipts: "P,A,2026-12-04,100",
+    demand: """
+      P,2027-01-08,2027-01-12,110,
+      P,2027-01-08,2027-01-14,130,
+      P,2027-01-08,2027-01-15,150,
+      P,2027-01-08,2027-01-18,170,
+      P,2027-01-08,2027-01-22,200,
+      P,2027-01-08,2027-01-25,250,
+      """,
+    calendar: "2027-01-14,no\n2027-01-22,no",
+  }
+
+  expect_plan(rows, 1, """
+    P,2027-01-08,express,30,130,2027-01-12,2027-01-12,30
+    P,2027-01-12,normal,70,200,2027-01-15,2027-01-15,70
+    P,2027-01-21,normal,50,250,2027-01-25,2027-01-25,50
+    """)
+}
+
+test "the plan bridges the gap before a truck in transit is due" with scenarios {
+  rows = Rows {
+    parts: "P,2026-09-01,3,10",
+    shipments: "P,A,2026-12-01,100,\nP,B,2027-01-07,600,2027-01-18",
+    receipts: "P,A,2026-12-04,100",
+    demand: """
+      P,2027-01-08,2027-01-14,160,
+      P,2027-01-08,2027-01-18,500,
+      P,2027-01-08,2027-01-21,660,
+      P,2027-01-08,2027-01-25,700,
+      """,
+    promises: "P,2027-01-04,2027-W02,600,",
+  }
+
+  expect_plan(rows, 1, """
+    P,2027-01-11,normal,60,660,2027-01-14,2027-01-14,60
+    P,2027-01-22,normal,40,700,2027-01-25,2027-01-25,40
+    """)
+}
+
+test "a pack of 0 is refused, with its place" with scenarios {
+  rows = Rows {
+    part_columns: "part,since,transit_days,no_change_days,pack",
+    parts: "P,2026-09-01,3,10,0",
+    shipments: "P,A,2026-12-01,100,",
+    receipts: "P,A,2026-12-04,100",
+    demand: "P,2027-01-08,2027-01-14,150,",
+  }
+
+  expect_export(rows, "plan", refused("parts.csv, line 2: pack: must be a whole number from 1"))
+}

@@ -24,6 +24,7 @@ fn section(assessment: Assessment) -> Text {
   text.add(titled("Differences since the last agreement", tables.differences(assessment)))
   text.add(titled("Demand changed inside the no-change period", tables.changes(assessment)))
   text.add(titled("Schedules, counted from the last agreement", tables.schedules(assessment)))
+  text.add(titled("Shipping plan", tables.plan(assessment)))
   text
 }
 

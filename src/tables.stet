@@ -5,6 +5,7 @@ import ./assess { Assessment }
 import ./calendar { Day, show_day }
 import ./rebase { rebase }
 import ./schedule { Quantity }
+import ./shipping
 import ./warnings { warnings }
 
 pub data Column { title: Text, is_number: Bool = false }
@@ -140,6 +141,33 @@ pub fn schedules(assessment: Assessment) -> Table {
       number_cell(line.promised),
       "{line.expected}",
       number_cell(line.required.map(required => line.expected - required)),
+    ]),
+  }
+}
+
+pub fn plan_columns() -> List<Column> {
+  [
+    words("Ship on"),
+    words("Freight"),
+    numbers("Quantity"),
+    numbers("Supplier total"),
+    words("Needed"),
+    words("Really needed"),
+    numbers("Not promised"),
+  ]
+}
+
+pub fn plan(assessment: Assessment) -> Table {
+  Table {
+    columns: plan_columns(),
+    rows: shipping.plan(assessment).map(row => [
+      show_day(row.ship_on),
+      row.freight.name,
+      "{row.quantity}",
+      "{row.supplier_total}",
+      show_day(row.needed),
+      day_cell(row.really_needed),
+      "{row.not_promised}",
     ]),
   }
 }

@@ -33,6 +33,12 @@ Date        Required  Promised  Expected  Balance
 2027-01-21      1500      1900      1880      380
 2027-01-22      1800      1900      1880       80
 
+Shipping plan:
+Ship on     Freight  Quantity  Supplier total  Needed      Really needed  Not promised
+2027-01-11  normal         20            1420  2027-01-14  2027-01-19               20
+2027-01-15  normal        600            2020  2027-01-19  2027-01-19              120
+2027-01-18  normal        300            2320  2027-01-22  2027-01-22                0
+
 == HINGE ==
 Runs short on 2027-01-18, by 30. If the higher count of what has arrived is right, it's covered.
 Last agreed at shipment H-301 of 2026-09-14, on a total of 300.
@@ -51,6 +57,10 @@ Date        Required  Promised  Expected  Balance
 2027-01-08       250                 250        0
 2027-01-15       250       600       550      300
 2027-01-18       580       600       550      -30
+
+Shipping plan:
+Ship on     Freight  Quantity  Supplier total  Needed      Really needed  Not promised
+2027-01-15  normal        330             630  2027-01-18  2027-01-18               30
 
 == CLIP ==
 Covered to the end of the manufacturer's schedule, 2027-01-18.
@@ -71,3 +81,7 @@ Date        Required  Promised  Expected  Balance
 2027-01-12      1000      1000      1000        0
 2027-01-15      1000      2000      2000     1000
 2027-01-18      1800      2000      2000      200
+
+Shipping plan:
+Ship on     Freight  Quantity  Supplier total  Needed      Really needed  Not promised
+2027-01-15  normal        800            3800  2027-01-18  2027-01-18                0
