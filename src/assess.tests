@@ -5,7 +5,8 @@ import random
 import time
 import ./export { Export }
 import ./helpers { Rows, on }
-import ./history { History, Line, PastDay, Pieces, today, total }
+import ./history { AnyDay, Delay, History, Line, PastDay, Pieces, today, total }
+import ./packs { Order, PackSize, Situation, Terms, WeekdayNumber }
 import ./plans { Moved, NearDay, Plan, last_day }
 import ./rebase
 import ./shipping
@@ -23,6 +24,7 @@ type Story {
   promised_on: PastDay,
   promises_counted_on: [NearDay?; 6],
   promises: [Pieces; 6],
+  terms: Terms = Terms {},
 }
 
 fn date(day: Int) -> time.Date {
@@ -33,9 +35,16 @@ fn name(number: Int?) -> Text { number.map(known => "S{known}") else "" }
 
 // Writing it down
 
+const weekday_names = ["monday", "tuesday", "wednesday", "thursday", "friday", "saturday", "sunday"]
+
 // One side's files. `taken` says how much its resets had taken off its schedule by each day. It
 // ends at a coming reset that has no amount, since no row may count from after one.
-type Written { book: Text = "", resets: Text = "", taken: List<Int> = [] }
+type Written {
+  book: Text = "",
+  resets: Text = "",
+  taken: List<Int> = [],
+  amounts: Map<Int, Int?> = Map(),  // Each reset's `amount`, by its day.
+}
 
 fn write_side(side: Str, lines: [Line], year_ends: [YearEnd]) -> Written {
   var written = Written {}, running = 0, taken = 0
@@ -63,6 +72,7 @@ fn write_side(side: Str, lines: [Line], year_ends: [YearEnd]) -> Written {
     }
 
     written.resets.add("{side},{date(day)},{cells}\n")
+    written.amounts[day] = if year_end.style is :closing { none } else { off_book }
     if day >= today and year_end.style is :closing { break }
     running -= off_book
     taken += off_schedule
@@ -94,7 +104,7 @@ fn Story.written(self, supplier_ends: [YearEnd] = [], manufacturer_ends: [YearEn
   supplier = write_side("supplier", books.sent, supplier_ends)
   manufacturer = write_side("manufacturer", books.received, manufacturer_ends)
   var rows = Rows {
-    parts: "P,2026-01-01,3,{@no_change_days}",
+    parts: "P,2026-01-01,{@history.transit_days},{@no_change_days}",
     shipments: supplier.book,
     receipts: manufacturer.book,
     demand: plans.one_a_day(@plans).reversed().map(plan => manufacturer.release(plan)).join(""),
@@ -107,7 +117,7 @@ fn Story.written(self, supplier_ends: [YearEnd] = [], manufacturer_ends: [YearEn
   }
 
   for day in Set.of(@history.holidays) { rows.calendar.add("{date(day)},no\n") }
-  rows
+  rows.with_terms("{@terms.pack}", @terms.pickup_days.map(day => weekday_names[day]).join(" "))
 }
 
 // The model
@@ -211,10 +221,32 @@ fn expect_rebased_match(found: Assessment, story: Story, arrived: Int) {
   }
 }
 
-fn expect_story_matches(found: Assessment, story: Story) {
+fn expect_plan_matches(found: Assessment, story: Story, supplier_resets: Map<Int, Int?>) {
+  situation = Situation {
+    history: story.history,
+    terms: story.terms,
+    required: story.standing().due,
+    arrivals: story.arrivals(story.history.books().counts().0),
+    supplier_resets,
+  }
+
+  expect situation.orders() == shipping.plan(found).map(row => Order {
+    ship_on: story_day(row.ship_on),
+    freight: row.freight.name,
+    pieces: Int(row.quantity),
+    supplier_total: Int(row.supplier_total),
+    needed: story_day(row.needed),
+    really_needed: row.really_needed.map(day => story_day(day)),
+    not_promised: Int(row.not_promised),
+  })
+}
+
+fn expect_story_matches(story: Story, supplier_ends: [YearEnd], manufacturer_ends: [YearEnd]) {
+  found = story.written(supplier_ends, manufacturer_ends).assessment()
   (lower, higher) = story.history.books().counts()
   expect_books_match(found, story.history)
   expect_rebased_match(found, story, lower)
+  expect_plan_matches(found, story, write_side("supplier", [], supplier_ends).amounts)
   expect found.shortage == story.runs_short(lower)
   expect found.real_shortage == story.runs_short(higher)
   expect story.standing().changes == found.demand.changes.map(change => Moved {
@@ -247,7 +279,7 @@ test "the program agrees with the model, whatever the resets" (
   supplier_ends: List<YearEnd>,
   manufacturer_ends: List<YearEnd>,
 ) {
-  expect_story_matches(story.written(supplier_ends, manufacturer_ends).assessment(), story)
+  expect_story_matches(story, supplier_ends, manufacturer_ends)
 }
 
 fn year_ends(edit rng: random.Rng) -> List<YearEnd> {
@@ -258,23 +290,54 @@ fn year_ends(edit rng: random.Rng) -> List<YearEnd> {
   })
 }
 
+fn busy_story(edit rng: random.Rng) -> Story {
+  var story = Story {
+    history: history.busy(edit rng),
+    plans: plans.rolling(edit rng),
+    no_change_days: Period(rng.below(10)),
+    promised_on: PastDay(rng.below(today + 1)),
+    promises_counted_on: [none; 6],
+    promises: [0; 6],
+  }
+
+  for edit pieces in story.promises { pieces = Pieces(rng.below(10)) }
+  story
+}
+
 test "rolling releases are followed as the model says" (seed: u64) {
   var rng = random.new(seed)
   for _ in 0..5 {
-    var story = Story {
-      history: history.busy(edit rng),
-      plans: plans.rolling(edit rng),
-      no_change_days: Period(rng.below(10)),
-      promised_on: PastDay(rng.below(today + 1)),
-      promises_counted_on: [none; 6],
-      promises: [0; 6],
+    expect_story_matches(busy_story(edit rng), year_ends(edit rng), year_ends(edit rng))
+  }
+}
+
+fn coming_day(edit rng: random.Rng) -> AnyDay { AnyDay(today + rng.below(24)) }
+
+test "long plans follow the model, through holidays and coming resets" (seed: u64) {
+  var rng = random.new(seed)
+  for _ in 0..5 {
+    var story = busy_story(edit rng)
+    story.history.transit_days = Delay(rng.below(7))
+    story.history.holidays = List.filled_by(rng.below(6), _ => coming_day(edit rng))
+    story.terms = Terms {
+      pack: PackSize(1 + rng.below(6)),
+      pickup_days: List.filled_by(rng.below(5), _ => WeekdayNumber(rng.below(7))),
     }
 
-    for edit pieces in story.promises { pieces = Pieces(rng.below(10)) }
-    expect_story_matches(
-      story.written(year_ends(edit rng), year_ends(edit rng)).assessment(),
-      story,
-    )
+    for edit plan in story.plans {
+      plan.needs = List.filled_by(10, _ => (coming_day(edit rng), Pieces(rng.below(10))))
+    }
+
+    // No schedule is counted on a day after these, so they change no other file.
+    var rows = story.written(), amounts = Map<Int, Int?>()
+    for day in reverse today + 3..last_day {
+      if rng.below(6) > 0 { continue }
+      amount: Int? = if rng.below(2) == 0 { none } else { rng.below(10) }
+      amounts[day] = amount
+      rows.resets.add("supplier,{date(day)},P,{amount.map(given => "{given}") else ""},\n")
+    }
+
+    expect_plan_matches(rows.assessment(), story, amounts)
   }
 }
 

@@ -42,7 +42,12 @@ pub data Blank {
   manufacturer_after: Delay?,
 }
 
-pub data History { trucks: List<Truck>, blanks: List<Blank> = [], holidays: List<AnyDay> = [] }
+pub data History {
+  trucks: List<Truck>,
+  blanks: List<Blank> = [],
+  holidays: List<AnyDay> = [],
+  transit_days: Delay = 3,
+}
 
 pub fn History.works_on(self, day: Int) -> Bool {
   day % 7 < 5 and not @holidays.any(each => each == day)
@@ -179,7 +184,7 @@ fn Books.add_truck(edit self, number: Int, truck: Truck, usual_due: Int) {
 pub fn History.books(self) -> Books {
   var books = Books {}
   for number, truck in @trucks {
-    books.add_truck(number, truck, @next_working_day(truck.left + 3))
+    books.add_truck(number, truck, @next_working_day(truck.left + @transit_days))
   }
 
   for blank in @blanks {

@@ -62,3 +62,18 @@ test "totals that together are too large for an Int stay exact" {
 
   expect report_on(rows).contains("Runs short on 2027-01-12, by 18446744073709551614.")
 }
+
+test "a plan for the largest pack stays exact" {
+  rows = Rows {
+    demand: "P,2027-01-04,2027-01-12,1,",
+    resets: "manufacturer,2026-12-31,P,{Int.max_value()},",
+  }
+
+  expect report_on(rows.with_terms("{Int.max_value()}"))
+    .contains("2027-01-08  normal   18446744073709551614  18446744073709551614  2027-01-12")
+}
+
+test "a part that needs nothing has no shipping plan" {
+  rows = Rows { demand: each("", "P,2027-01-04,2027-01-12,0,") }
+  expect not report_on(rows).contains("Shipping plan")
+}

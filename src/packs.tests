@@ -1,0 +1,95 @@
+// Models the shipping plan a day and a pack at a time. It calls nothing of the program's.
+
+import ./history { History, today, total }
+import ./plans { last_day }
+
+pub type PackSize = Int where 1 <= it <= 6
+
+// With no pickup days, every day is one. Monday is 0.
+pub data Terms { pack: PackSize = 1, pickup_days: List<WeekdayNumber> = [] }
+pub type WeekdayNumber = Int where 0 <= it < 7
+
+// Each list has a value for every day.
+pub data Situation {
+  history: History,
+  terms: Terms,
+  required: List<Int?>,
+  arrivals: List<Int>,  // What Expected counts on: both the trucks in transit and the promises.
+  supplier_resets: Map<Int, Int?>,  // The amounts, by day.
+}
+
+pub data Order {
+  ship_on: Int,
+  freight: Text,
+  pieces: Int = 0,
+  supplier_total: Int = 0,
+  needed: Int,
+  really_needed: Int? = none,
+  not_promised: Int = 0,
+}
+
+fn Situation.trucks_by(self, day: Int) -> Int {
+  total(@history.books().moving().filter(truck => truck.due <= day))
+}
+
+fn Situation.first_short_day(self, arrived: Int, orders: [Order]) -> Int? {
+  moving = @history.books().moving()
+  for day in today..=last_day {
+    trucks = total(moving.filter(truck => truck.due <= day))
+    ordered = orders.sum(order => if order.needed <= day { order.pieces } else { 0 })
+    if (@required[day] else 0) > arrived + trucks + ordered { return day }
+  }
+
+  none
+}
+
+fn Situation.departure(self, needed: Int) -> (Int, Text) {
+  for day in reverse today..needed + 1 {
+    is_pickup = @terms.pickup_days.is_empty() or @terms.pickup_days.any(each => each == day % 7)
+    due = @history.next_working_day(day + @history.transit_days)
+    if is_pickup and @history.works_on(day) and due <= needed { return (day, "normal") }
+  }
+
+  (today, "express")
+}
+
+// Keeps the supplier's book from its first day, up to the last of these orders.
+fn Situation.supplier_total(self, orders: [Order]) -> Int {
+  sent = @history.books().sent
+  var running = 0
+  for day in 0..=orders[orders.size - 1].ship_on {
+    if @supplier_resets.get(day - 1) is some(amount) { running -= (amount else running) }
+    running += total(sent.filter(line => line.day == day))
+    running += orders.sum(order => if order.ship_on == day { order.pieces } else { 0 })
+  }
+
+  running
+}
+
+pub fn Situation.orders(self) -> List<Order> {
+  if @required[last_day] is none { return [] }
+
+  (lower, higher) = @history.books().counts()
+  var orders = List<Order>()
+  while @first_short_day(lower, orders) is some(needed) {
+    (ship_on, freight) = @departure(needed)
+    if orders.find_where(order => order.ship_on == ship_on and order.freight == freight)
+        is some(at) {
+      orders[at].pieces += @terms.pack
+    } else {
+      orders.push(Order { ship_on, freight, pieces: @terms.pack, needed })
+    }
+  }
+
+  orders.sort_by(order => (order.freight != "express", order.ship_on))
+  List.filled_by(orders.size, at => {
+    order = orders[at]
+    promised = @arrivals[..order.needed + 1].sum() - @trucks_by(order.needed)
+    Order {
+      ..order,
+      supplier_total: @supplier_total(orders[..at + 1]),
+      really_needed: @first_short_day(higher, orders[..at]),
+      not_promised: (orders[..at + 1].sum(each => each.pieces) - promised).clamp(0, order.pieces),
+    }
+  })
+}
