@@ -98,6 +98,12 @@ pub fn Calendar.has_pickup(self, pickup_days: Weekdays, day: Day) -> Bool {
 }
 
 pub fn Calendar.last_pickup(self, pickup_days: Weekdays, from: Day, through: Day) -> Day? {
+  // If none of these weekdays is worked, there may be no pickup in thousands of years.
+  if Weekday.all.all(day => not pickup_days.chosen[Int(day)] or not @weekdays[Int(day)]) {
+    extra_days = @exceptions.keys().filter(day => @has_pickup(pickup_days, day))
+    return extra_days.filter(day => from <= day <= through).max()
+  }
+
   for day in reverse from..through + 1 {
     if @has_pickup(pickup_days, day) { return day }
   }

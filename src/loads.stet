@@ -32,8 +32,7 @@ pub fn peak_needs(demand: Schedule, supply: Supply, today: Day) -> List<Point> {
 
 // Returns the loads that meet every peak, if `arrived` is here today.
 pub fn loads(peaks: [Point], arrived: Quantity, part: Part, today: Day) -> List<Load> {
-  var found = List<Load>(), covered = arrived
-  var unsearched = today  // No day is searched twice, since there may be no pickup for years.
+  var found = List<Load>(), covered = arrived, earliest = today
   for peak in peaks {
     if peak.total <= covered { continue }
     quantity = in_whole_packs(peak.total - covered, part.pack)
@@ -41,8 +40,8 @@ pub fn loads(peaks: [Point], arrived: Quantity, part: Part, today: Day) -> List<
 
     // A shipment is due on a working day, so it has to be here by the last one.
     leave_by = part.calendar.last_working_day(peak.day) - part.transit_days
-    pickup = part.calendar.last_pickup(part.pickup_days, unsearched, leave_by)
-    unsearched = max(unsearched, leave_by + 1)
+    pickup = part.calendar.last_pickup(part.pickup_days, earliest, leave_by)
+    if pickup is some(day) { earliest = day + 1 }
 
     // With no later pickup, these packs go with the ones before.
     if pickup is none and not found.is_empty() {

@@ -43,10 +43,10 @@ test "a pickup on a holiday is skipped" {
 }
 
 test "a pickup day only counts when it's worked, however far off the need is" {
-  rows = requiring([("2027-01-25", 5), ("2127-01-25", 9)]).with_terms(pickup_days: "sunday")
+  rows = requiring([("2027-01-25", 5), ("9999-12-31", 9)]).with_terms(pickup_days: "sunday")
   expect loads_for(rows) == ["express: 9 for 2027-01-25"]
   expect loads_for(Rows { ..rows, calendar: "2027-01-24,yes" })
-    == ["express: 5 for 2027-01-25", "2027-01-24: 4 for 2127-01-25"]
+    == ["express: 5 for 2027-01-25", "2027-01-24: 4 for 9999-12-31"]
 }
 
 test "a truck in transit counts from its due date, and a promise never does" {

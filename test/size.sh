@@ -47,3 +47,24 @@ check() {
 
 check 2000 250
 check 1 300000
+
+# One part needs a piece on each of 300,000 days. Its pickup days are $1, its plan has $2 rows, and
+# $3 says whether Sundays are worked.
+check_plan() {
+  generate 0 0
+  printf 'part,since,transit_days,no_change_days,pickup_days\nP,2026-01-01,0,14,%s\n' "$1" > in/parts.csv
+  printf 'day,working\nsaturday,yes\nsunday,%s\n' "$3" > in/calendar.csv
+  awk 'BEGIN {
+    for (n = 0; n < 300000; n++)
+      printf "P,2026-12-28,%d-%02d-%02d,%d\n", 2027 + int(n / 336), int(n % 336 / 28) + 1, n % 28 + 1, n + 1
+  }' >> in/demand.csv
+  start=$(date +%s)
+  code=0
+  "$PROGRAM" in --as-of 2026-12-28 --csv plan > out || code=$?
+  echo "a plan of $2 rows took $(( $(date +%s) - start )) s"
+  [ "$code" = 1 ]
+  [ "$(awk -F, 'NR > 1 { pieces += $4 } END { print NR - 1, pieces }' out)" = "$2 300000" ]
+}
+
+check_plan '' 300000 yes
+check_plan sunday 1 no
