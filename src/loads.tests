@@ -8,8 +8,7 @@ fn requiring(totals: [(Str, Int)]) -> Rows {
 
 fn loads_for(rows: Rows) -> List<Text> {
   found = rows.assessment()
-  peaks = peak_needs(found.demand.schedule, found.supply, found.today)
-  loads(peaks, found.supply.surely_arrived, found.part, found.today).map(load => {
+  loads(found.demand.schedule, found.supply, found.part, found.today).map(load => {
     leaves = load.pickup.map(day => show_day(day)) else "express"
     "{leaves}: {load.quantity} for {show_day(load.needed)}"
   })

@@ -2,9 +2,9 @@
 
 import ./assess { Assessment }
 import ./calendar { Day }
-import ./loads { loads, peak_needs }
+import ./loads { loads }
 import ./resets { Reset }
-import ./schedule { Point, Quantity }
+import ./schedule { Quantity }
 
 pub type Freight = normal | express
 
@@ -24,13 +24,11 @@ pub fn plan(assessment: Assessment) -> List<Row> {
   // With no demand, nothing is needed, even if returns have taken a total below 0.
   if part.releases.is_empty() { return [] }
 
-  peaks = peak_needs(demand.schedule, supply, today)
   var rows = List<Row>(), asked: Quantity = 0
   var book = SupplierBook { total: books.shipped - part.reset_from_shipped }
-  for load in loads(peaks, supply.surely_arrived, part, today) {
+  for load in loads(demand.schedule, supply, part, today) {
     ship_on = load.pickup else today
     book.ship(load.quantity, ship_on, part.coming_resets)
-    really_needed = first_above(peaks, supply.maybe_arrived + asked)
     asked += load.quantity
     rows.push(Row {
       ship_on,
@@ -38,16 +36,12 @@ pub fn plan(assessment: Assessment) -> List<Row> {
       quantity: load.quantity,
       supplier_total: book.total,
       needed: load.needed,
-      really_needed,
+      really_needed: load.really_needed,
       not_promised: (asked - supply.still_promised_by(load.needed)).clamp(0, load.quantity),
     })
   }
 
   rows
-}
-
-fn first_above(peaks: [Point], covered: Quantity) -> Day? {
-  peaks.get(peaks.partition_point(peak => peak.total <= covered))?.day
 }
 
 // The supplier's own running total, as it follows the plan.
