@@ -87,8 +87,16 @@ pub fn Calendar.first_working_day(self, from: Day) -> Day {
 }
 
 pub fn Calendar.last_working_day(self, through: Day) -> Day {
+  claim result <= through and @is_working(result)
+  claim every day in result + 1..through + 1 { not @is_working(day) }
+
   var day = through
-  while not @is_working(day) { day -= 1 }
+  while not @is_working(day) {
+    invariant day <= through and every later in day + 1..through + 1 { not @is_working(later) }
+
+    day -= 1
+  }
+
   day
 }
 
@@ -98,6 +106,13 @@ pub fn Calendar.has_pickup(self, pickup_days: Weekdays, day: Day) -> Bool {
 }
 
 pub fn Calendar.last_pickup(self, pickup_days: Weekdays, from: Day, through: Day) -> Day? {
+  claim if result is some(last) { from <= last <= through and @has_pickup(pickup_days, last) }
+  claim every day: Day {
+    if from <= day <= through and @has_pickup(pickup_days, day) {
+      result is some(last) and day <= last
+    }
+  }
+
   // If none of these weekdays is worked, there may be no pickup in thousands of years.
   if Weekday.all.all(day => not pickup_days.chosen[Int(day)] or not @weekdays[Int(day)]) {
     extra_days = @exceptions.keys().filter(day => @has_pickup(pickup_days, day))

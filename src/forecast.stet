@@ -130,7 +130,7 @@ fn arrivals(differences: [Delivery], today: Day) -> List<Arrival> {
   found
 }
 
-spec fn due_by(in_transit: [Arrival], day: Day) -> Int {
+pub spec fn due_by(in_transit: [Arrival], day: Day) -> Int {
   in_transit.sum(arrival => if arrival.day <= day { arrival.quantity } else { 0 })
 }
 
