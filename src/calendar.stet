@@ -15,8 +15,9 @@ pub table Weekday {
   sunday
 }
 
-// Returns 0 for a Monday, up to 6 for a Sunday. Day 0 was a Thursday.
-fn days_since_monday(day: Day) -> Int { (day + 3).floor_mod(7) }
+// Returns 0 for a Monday, up to 6 for a Sunday. Day 0 was a Thursday. Claims ask about every
+// day, so this mustn't overflow.
+fn days_since_monday(day: Day) -> Int { (day.floor_mod(7) + 3) % 7 }
 
 // A choice of days of the week. Monday comes first.
 pub data Weekdays { chosen: [Bool; 7] = [true; 7] }

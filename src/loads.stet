@@ -80,11 +80,130 @@ fn first_above(peaks: [Point], covered: Quantity) -> Day? {
   peaks.get(peaks.partition_point(peak => peak.total <= covered))?.day
 }
 
+pub spec fn pieces(loads: [Load]) -> Int { loads.sum(load => load.quantity) }
+
+spec fn needed_by(loads: [Load], day: Day) -> Int {
+  loads.sum(load => if load.needed <= day { load.quantity } else { 0 })
+}
+
+// If each load comes on the day that it's needed, no day is short by the lower count.
+pub spec fn leave_no_day_short(
+  loads: [Load],
+  demand: Schedule,
+  supply: Supply,
+  today: Day,
+) -> Bool {
+  every day: Day {
+    if day >= today {
+      need(demand, supply, day) <= supply.surely_arrived + needed_by(loads, day)
+    }
+  }
+}
+
+// A shipment is due on the first working day after its time in transit.
+spec fn is_in_time(part: Part, leaves: Day, needed: Day) -> Bool {
+  part.calendar.has_pickup(part.pickup_days, leaves) and any due: Day {
+    leaves + part.transit_days <= due <= needed and part.calendar.is_working(due)
+  }
+}
+
+// Only the first load may go without a pickup, and the others follow by date.
+pub spec fn are_in_time(loads: [Load], part: Part, today: Day) -> Bool {
+  every at, load in loads {
+    if load.pickup is some(day) {
+      day >= next_chance(loads[..at], today) and day >= today and is_in_time(part, day, load.needed)
+    } else {
+      at == 0
+    }
+  }
+}
+
+// The first day that's later than all of these loads' pickups.
+spec fn next_chance(loads: [Load], today: Day) -> Int {
+  if loads.size > 0 and loads[loads.size - 1].pickup is some(day) { day + 1 } else { today }
+}
+
+spec fn is_too_late(part: Part, from: Int, needed: Day) -> Bool {
+  every leaves: Day {
+    if leaves >= from { not is_in_time(part, leaves, needed) }
+  }
+}
+
+// Take a pack off any load, and some day is short that no later pickup is in time for. So no pack
+// can be left out, or leave later.
+pub spec fn have_no_slack(
+  loads: [Load],
+  demand: Schedule,
+  supply: Supply,
+  part: Part,
+  today: Day,
+) -> Bool {
+  every at in 0..loads.size {
+    any day: Day {
+      day >= today
+        and need(demand, supply, day) > supply.surely_arrived + pieces(loads[..at + 1]) - part.pack
+        and is_too_late(part, next_chance(loads[..at + 1], today), day)
+    }
+  }
+}
+
+spec fn is_first_short(
+  found: Day?,
+  covered: Int,
+  demand: Schedule,
+  supply: Supply,
+  today: Day,
+) -> Bool {
+  first = found else return every day: Day {
+    if day >= today { need(demand, supply, day) <= covered }
+  }
+
+  first >= today and need(demand, supply, first) > covered and every day: Day {
+    if today <= day < first { need(demand, supply, day) <= covered }
+  }
+}
+
+// Each load's two dates are the first days that are short with only the earlier loads.
+pub spec fn are_dated(loads: [Load], demand: Schedule, supply: Supply, today: Day) -> Bool {
+  every at, load in loads {
+    is_first_short(load.needed, supply.surely_arrived + pieces(loads[..at]), demand, supply, today)
+      and is_first_short(
+        load.really_needed,
+        supply.maybe_arrived + pieces(loads[..at]),
+        demand,
+        supply,
+        today,
+      )
+  }
+}
+
 // Returns the loads that leave no day short by the lower count.
 pub fn loads(demand: Schedule, supply: Supply, part: Part, today: Day) -> List<Load> {
+  claim leave_no_day_short(result, demand, supply, today)
+  claim are_in_time(result, part, today)
+  claim have_no_slack(result, demand, supply, part, today)
+  claim are_dated(result, demand, supply, today)
+  claim every load in result { load.quantity > 0 and load.quantity % part.pack == 0 }
+
   peaks = peak_needs(demand, supply, today)
   var found = List<Load>(), asked: Quantity = 0, earliest = today
-  for peak in peaks {
+  for at, peak in peaks {
+    invariant asked == pieces(found) and earliest == next_chance(found, today) and earliest >= today
+    invariant every load in found { load.quantity > 0 and load.quantity % part.pack == 0 }
+    invariant every load in found { at > 0 and load.needed <= peaks[at - 1].day }
+    invariant every passed in peaks[..at] { passed.total <= supply.surely_arrived + asked }
+    invariant every passed in peaks[..at] {
+      every day: Day {
+        if day >= passed.day {
+          passed.total <= supply.surely_arrived + needed_by(found, day)
+        }
+      }
+    }
+
+    invariant are_in_time(found, part, today)
+    invariant have_no_slack(found, demand, supply, part, today)
+    invariant are_dated(found, demand, supply, today)
+
     missing = peak.total - supply.surely_arrived - asked
     if missing <= 0 { continue }
     quantity = in_whole_packs(missing, part.pack)
@@ -108,4 +227,8 @@ pub fn loads(demand: Schedule, supply: Supply, part: Part, today: Day) -> List<L
   found
 }
 
-fn in_whole_packs(pieces: Quantity, pack: Pack) -> Quantity { pieces + (-pieces).floor_mod(pack) }
+fn in_whole_packs(missing: Quantity, pack: Pack) -> Quantity {
+  claim missing <= result < missing + pack and result % pack == 0
+
+  missing + (-missing).floor_mod(pack)
+}
