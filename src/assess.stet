@@ -3,7 +3,7 @@
 import ./calendar { Day }
 import ./demand { Demand, is_inside_a_period, required_by, shows_every_change }
 import ./disputes { only_in_transit, still_missing }
-import ./forecast { Shortage, Supply, coming, first_shortage, promised }
+import ./forecast { Shortage, Supply, coming, due_by, first_shortage, promised }
 import ./parts { Part }
 import ./reconcile { Reconciliation, has_distinct_numbers, on_its_way, reconcile }
 import ./schedule { Quantity }
@@ -74,6 +74,20 @@ pub fn assess(take part: Part, today: Day) -> Assessment {
   }
 
   claim if result.part.releases.is_empty() { result.shortage is none }
+
+  // The shipping plan starts from what's required, and from each shipment in transit, once.
+  claim every day: Day {
+    if day >= today {
+      result.demand.schedule.total_by(day) == required_by(result.part.releases, day)
+    }
+  }
+
+  claim if has_distinct_numbers(result.part.shipments) {
+    every day: Day {
+      due_by(result.supply.in_transit, day)
+        == on_its_way(result.part.shipments, result.part.receipts, today, day)
+    }
+  }
 
   // The lower count has nothing that wasn't received, is on the road, or is missing from a
   // shipment.
