@@ -3,7 +3,7 @@
 `reconcile` compares a manufacturer's and a supplier's cumulative delivery schedules. For each part,
 it undoes both sides' year-end resets, finds the last shipment on which they agreed, explains the gap
 since then, and rebases both schedules on that shipment. It shows the first date that the part runs
-short, and any demand that was changed inside the no-change period.
+short, any demand that was changed inside the no-change period, and what the supplier has to ship, and when.
 
 ## Running it
 
@@ -28,8 +28,35 @@ The report begins with a summary, and goes on to explain each part ([all of it](
   before its truck left. They change neither the status nor the exit code.
 
 `--as-of` defaults to today, and `--part` can be repeated. `--csv` prints one table for a spreadsheet:
-`summary`, `differences`, `changes`, `schedules` or `warnings`. The exit code is 1 if a part runs short
-or its demand changed inside the period, 2 for bad input, 3 if output was lost, and otherwise 0.
+`summary`, `differences`, `changes`, `schedules`, `warnings` or `plan`. The exit code is 1 if a part runs
+short or its demand changed inside the period, 2 for bad input, 3 if output was lost, and otherwise 0.
+
+## The shipping plan
+
+A part that needs more ends with a plan to send to the supplier. This is BRACKET's:
+
+    Ship on     Freight  Quantity  Supplier total  Needed      Really needed  Not promised
+    2027-01-11  normal         20            1420  2027-01-14  2027-01-19               20
+    2027-01-15  normal        600            2020  2027-01-19  2027-01-19              120
+    2027-01-18  normal        300            2320  2027-01-22  2027-01-22                0
+
+It asks for the fewest whole packs that leave no day short, from today to the end of the demand. It counts
+on the lower count, and on each shipment in transit from its due date, so it also bridges a gap before a
+truck is due. It doesn't count on promises, since these shipments are how they get kept. So even a `covered`
+part can have an express row. The plan changes neither the status nor the exit code.
+
+- **Ship on** is the last day, from today on, that's both a working day and a pickup day, and from which
+  the packs would be due in time. They're due after `transit_days`, or on the next working day. A pickup on
+  a holiday is skipped. **The plan uses the manufacturer's calendar for the supplier too.**
+- **Freight** is `normal`, or `express` for the packs that have no such day. Those make one row, which
+  comes first and is dated today, working day or not.
+- **Supplier total** is what the supplier's own books will show after the row, if it ships just the plan.
+  It allows for all of the supplier's resets before that day, including those still to come.
+- **Needed** is the first day that would be short without the row's first pack.
+- **Really needed** is the first day that's short by the higher count, with what's in transit and only the
+  earlier rows. If it's later than Needed, or blank, recount before you pay for express freight.
+- **Not promised** is what you have to negotiate: this row and the earlier ones, less what the promises
+  still bring by Needed, kept between 0 and the row's Quantity.
 
 ## The files
 
@@ -38,7 +65,7 @@ The folder holds UTF-8 CSV files, as in [example/](example). Dates are like 2027
 
 | File | Columns | A row is |
 |-|-|-|
-| parts.csv | part, since, transit_days, no_change_days | the terms. Both totals were 0 as the day `since` began |
+| parts.csv | part, since, transit_days, no_change_days, [pack], [pickup_days] | the terms. Both totals were 0 as the day `since` began |
 | shipments.csv | part, shipment, date, total, [due] | the supplier's total after a shipment |
 | receipts.csv | part, shipment, date, total | the manufacturer's total after receiving one |
 | demand.csv | part, issued, date, total, [counted_on] | what the manufacturer requires by a day |
@@ -46,6 +73,9 @@ The folder holds UTF-8 CSV files, as in [example/](example). Dates are like 2027
 | [resets.csv] | side, date, [part], [amount], [schedule_amount] | a reset by the `supplier` or `manufacturer`, at the end of that day |
 | [calendar.csv] | day, working | a date or a weekday, such as `saturday`, and `yes` or `no`. The default is Monday to Friday |
 
+- `pack` is the pieces in a pack, a whole number from 1. Blank means 1.
+- `pickup_days` has weekday names in any case, separated by spaces, such as `tuesday thursday`. Blank means
+  every day.
 - A row with a blank `shipment` is a correction, a return or a balance brought forward.
 - A part's rows with the same `issued` date are one release. Keep the earlier releases in demand.csv,
   since changes are found by comparing each with the one before.
@@ -97,6 +127,17 @@ Proved of a part's whole assessment, for any shipments, receipts, releases and d
   days by which it, or the release before it, has neither a row nor a backlog. The opening that's
   assumed there is only tested.
 
+Proved of the shipping plan for such an assessment, with any pack, transit time, pickup days and calendar.
+Telling whether a given date is a working day or a pickup day is only tested.
+
+- If every row arrives by its Needed date, no day is short by the lower count, with each shipment in transit
+  counted once, from its due date. A part with no demand has no rows.
+- Each `normal` row leaves on a working pickup day, from today on, and is due by its Needed date. They're in
+  order, one a day. Only the first row can be `express`, and it's dated today.
+- Each row is whole packs, and none can be left out or leave later. With a pack less in any row, some day
+  would be short that no later pickup is in time for. For an express row, no pickup at all is.
+- Needed, Really needed and Not promised are as described above.
+
 Proved of single steps. What's passed to them is only tested.
 
 - A reset takes off its stated amounts. With none, a total of 0 on the next day means what the last total
@@ -117,12 +158,13 @@ Proved of single steps. What's passed to them is only tested.
 Only tested: reading the files, the rest of choosing the last agreed shipment, the reason for each
 difference, the dates and amounts that blank rows and unknown receipts are listed with, the exact counts
 within the limits above (so returns, the supplier's upward corrections and receipts that may be goods in
-transit), the status, the exit code, the warnings, the rest of the rebased table and the report.
+transit), the status, the exit code, the warnings, the rest of the rebased table, the plan's Supplier total,
+that resets change nothing else in the plan, and the report.
 
 Generated histories are compared with a day-by-day model. They have miscounts, losses, corrections,
-returns, double bookings, split receipts, wrong numbers, many releases, `counted_on` and resets. The
-lower count is also compared with what really arrived in them. 2,000 parts with 250 shipments each take
-about 2 seconds and 350 MB.
+returns, double bookings, split receipts, wrong numbers, many releases, `counted_on`, resets, packs and
+pickup days. The lower count is also compared with what really arrived in them. 2,000 parts with 250
+shipments each take about 2 seconds and 350 MB, and a plan of 300,000 rows about a second.
 
 Checked as it runs: no schedule falls, the books and releases are in order, no release that's used is
 from after the day of the report, and no number overflows.
