@@ -78,11 +78,7 @@ pub fn Calendar.first_working_day(self, from: Day) -> Day {
   claim every day in from..result { not @is_working(day) }
 
   var day = from
-  while not @is_working(day) {
-    invariant day >= from and every earlier in from..day { not @is_working(earlier) }
-
-    day += 1
-  }
+  while not @is_working(day) { day += 1 }
 
   day
 }
@@ -92,11 +88,7 @@ pub fn Calendar.last_working_day(self, through: Day) -> Day {
   claim every day in result + 1..through + 1 { not @is_working(day) }
 
   var day = through
-  while not @is_working(day) {
-    invariant day <= through and every later in day + 1..through + 1 { not @is_working(later) }
-
-    day -= 1
-  }
+  while not @is_working(day) { day -= 1 }
 
   day
 }

@@ -53,7 +53,6 @@ fn peak_needs(demand: Schedule, supply: Supply, today: Day) -> List<Point> {
   var highest = demand.total_by(today) - supply.in_transit_by(today)
   var peaks: List<Point> = [Point { day: today, total: highest }]
   for at, point in demand.points {
-    invariant are_peaks(peaks, demand, supply, today)
     invariant peaks.size > 0 and peaks[0].day == today and highest == peaks[peaks.size - 1].total
     invariant every peak in peaks {
       peak.day == today or at > 0 and peak.day <= demand.points[at - 1].day
