@@ -2,7 +2,9 @@
 
 ## Open questions about the spec
 
-None.
+- What should happen to packs that fit on no pickup from today on? The ticket for `max_packs` doesn't say.
+  Dropping them or shipping them late would break rule 9, and overfilling a truck rule 12. So they go in the
+  `express` row. That row isn't a pickup, so it has no limit, and takes no room on today's truck.
 
 ## Rules that must always hold
 
@@ -18,9 +20,12 @@ None.
    however many good shipments follow.
 9. If every row of the shipping plan arrives by its Needed date, no day is short by the lower count, and
    every `normal` row is due by then.
-10. The plan never asks for a pack more, or a departure sooner, than that takes. It counts goods in
-    transit exactly once.
+10. The plan never asks for a pack more, or a departure sooner, than that takes within `max_packs`.
+    It counts goods in transit exactly once.
 11. Resetting either side's running total changes nothing in the plan but Supplier total.
+12. No pickup is given more than the part's `max_packs`.
+13. A part with no limit, or with one that no pickup exceeds, has the plan that it would have without the
+    column.
 
 ## Other rules
 
@@ -84,8 +89,10 @@ None.
   `since`, even in a release that has been replaced, or is from after the day of the report.
 - In `pickup_days`, a weekday may be repeated, and so may the spaces. A tab between names is a bad row.
 - Pickup days that are never worked aren't a bad row. All of that part's plan is then `express`.
+- Packs that don't fit on a pickup leave on the one before, in one row with any that leave then already,
+  and so on back. Those that are needed first move, so the later trucks are the full ones.
 - The plan's Supplier total starts from the supplier's own total, with any disputed or overdue pieces.
   Only a reset's `amount` counts there, so one with just a `schedule_amount` restarts it from 0. An
   amount that's more than the total takes it below 0.
 - An optional file is skipped only if the folder has nothing of that name, even with capitals.
-- A total or a pack has to fit in 64 bits, and a number of days is at most 65,535.
+- A total, a `pack` or a `max_packs` has to fit in 64 bits, and a number of days is at most 65,535.
