@@ -38,11 +38,11 @@ pub data Rows {
 }
 
 // Gives the one part the optional columns of parts.csv.
-pub fn Rows.with_terms(self, pack: Str = "", pickup_days: Str = "") -> Rows {
+pub fn Rows.with_terms(self, pack: Str = "", pickup_days: Str = "", max_packs: Str = "") -> Rows {
   Rows {
     ..self,
-    part_columns: "{@part_columns},pack,pickup_days",
-    parts: "{@parts},{pack},{pickup_days}",
+    part_columns: "{@part_columns},pack,pickup_days,max_packs",
+    parts: "{@parts},{pack},{pickup_days},{max_packs}",
   }
 }
 

@@ -365,3 +365,16 @@ test "a pack of 0 is refused, with its place" with scenarios {
 
   expect_export(rows, "plan", refused("parts.csv, line 2: pack: must be a whole number from 1"))
 }
+
+test "a max_packs of 0 is refused, with its place" with scenarios {
+  rows = Rows {
+    part_columns: "part,since,transit_days,no_change_days,max_packs",
+    parts: "P,2026-09-01,3,10,0",
+    shipments: "P,A,2026-12-01,100,",
+    receipts: "P,A,2026-12-04,100",
+    demand: "P,2027-01-08,2027-01-21,220,",
+  }
+
+  message = "parts.csv, line 2: max_packs: must be a whole number from 1"
+  expect_export(rows, "plan", refused(message))
+}

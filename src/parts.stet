@@ -7,8 +7,8 @@ import ./reconcile { Booking, Shipment }
 import ./resets { Count, Reset }
 import ./schedule { Point, Quantity, Schedule }
 import ./sheets {
-  BadInput, CalendarCells, DemandCells, Pack, PartCells, PromiseCells, ReceiptCells, ResetCells,
-  Row, Sheets, ShipmentCells, Side, Source,
+  BadInput, CalendarCells, DemandCells, Pack, PackCount, PartCells, PromiseCells, ReceiptCells,
+  ResetCells, Row, Sheets, ShipmentCells, Side, Source,
 }
 
 // All that's known of one part today. Every total counts from `since`.
@@ -19,6 +19,7 @@ pub data Part {
   no_change_days: u16,
   pack: Pack,
   pickup_days: Weekdays,
+  max_packs: PackCount?,  // The most that one pickup takes. With none, there's no limit.
   calendar: Frozen<Calendar>,
   shipments: List<Shipment>,
   receipts: List<Booking>,
@@ -242,6 +243,7 @@ fn build_part(edit rows: PartRows, calendar: Frozen<Calendar>, today: Day) -> Pa
     no_change_days: terms.no_change_days,
     pack: terms.pack else 1,
     pickup_days,
+    max_packs: terms.max_packs,
     calendar,
     shipments,
     receipts: manufacturer.bookings(),

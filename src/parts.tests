@@ -166,3 +166,18 @@ test "any other pack or pickup days are refused" {
       == "parts 2: pickup_days: must be weekdays, such as tuesday thursday"
   }
 }
+
+test "with no max_packs, a pickup has no limit" {
+  rows = each(Rows {}, Rows {}.with_terms(), Rows {}.with_terms(max_packs: " "))
+  expect part(rows).max_packs is none
+}
+
+test "max_packs is a whole number from 1 that fits in 64 bits" {
+  for limit in [1, Int.max_value()] {
+    expect part(Rows {}.with_terms(max_packs: "{limit}")).max_packs == limit
+  }
+
+  for cell in ["0", "-1", "1.5", "1e3", "none", `"1,000"`, "9223372036854775808"] {
+    expect refusal(Rows {}.with_terms(max_packs: cell)).starts_with("parts 2: max_packs: must be")
+  }
+}

@@ -4,7 +4,7 @@ import csv
 import time
 
 pub table Sheet | is_optional: Bool | optional_columns: List<Text> {
-  parts         | false             | ["pack", "pickup_days"]
+  parts         | false             | ["pack", "pickup_days", "max_packs"]
   shipments     | false             | ["due"]
   receipts      | false             | []
   demand        | false             | ["counted_on"]
@@ -27,6 +27,7 @@ pub data Row<T> { source: Source, cells: T }
 pub type Side = manufacturer | supplier
 pub type Answer = yes | no
 pub type Pack = Int where it >= 1, "must be a whole number from 1"
+pub type PackCount = Int where it >= 1, "must be a whole number from 1"
 
 pub data PartCells {
   part: Text,
@@ -35,6 +36,7 @@ pub data PartCells {
   no_change_days: u16,
   pack: Pack?,
   pickup_days: Text?,
+  max_packs: PackCount?,
 }
 
 pub data ShipmentCells { part: Text, shipment: Text?, date: time.Date, total: Int, due: time.Date? }
