@@ -128,8 +128,27 @@ spec fn is_too_late(part: Part, from: Int, needed: Day) -> Bool {
   }
 }
 
-// Take a pack off any load, and some day is short that no later pickup is in time for. So no pack
-// can be left out, or leave later.
+// Express freight isn't a pickup, so it has no limit.
+pub spec fn fit_their_trucks(loads: [Load], part: Part) -> Bool {
+  every load in loads {
+    if load.pickup is not none and part.max_packs is some(most) {
+      load.quantity <= most * part.pack
+    }
+  }
+}
+
+spec fn fills_next_pickup(load: Load, part: Part, from: Int) -> Bool {
+  part.max_packs is some(most)
+    and load.quantity == most * part.pack
+    and load.pickup is some(leaves)
+    and every day: Day {
+      if from <= day < leaves { not part.calendar.has_pickup(part.pickup_days, day) }
+    }
+}
+
+// Take a pack off any load, and some day is short that no later pickup is in time for. Or else the
+// very next pickup is full, with a load of which the same is true. So no pack can be left out, or
+// leave later.
 pub spec fn have_no_slack(
   loads: [Load],
   demand: Schedule,
@@ -138,11 +157,14 @@ pub spec fn have_no_slack(
   today: Day,
 ) -> Bool {
   every at in 0..loads.size {
-    any day: Day {
-      day >= today
-        and need(demand, supply, day) > supply.surely_arrived + pieces(loads[..at + 1]) - part.pack
-        and is_too_late(part, next_chance(loads[..at + 1], today), day)
-    }
+    (at + 1 < loads.size
+        and fills_next_pickup(loads[at + 1], part, next_chance(loads[..at + 1], today)))
+      or any day: Day {
+        day >= today
+          and need(demand, supply, day)
+            > supply.surely_arrived + pieces(loads[..at + 1]) - part.pack
+          and is_too_late(part, next_chance(loads[..at + 1], today), day)
+      }
   }
 }
 
@@ -178,6 +200,18 @@ pub spec fn are_dated(loads: [Load], demand: Schedule, supply: Supply, today: Da
 
 // Returns the loads that leave no day short by the lower count.
 pub fn loads(demand: Schedule, supply: Supply, part: Part, today: Day) -> List<Load> {
+  claim leave_no_day_short(result, demand, supply, today)
+  claim are_in_time(result, part, today)
+  claim have_no_slack(result, demand, supply, part, today)
+  claim are_dated(result, demand, supply, today)
+  claim every load in result { load.quantity > 0 and load.quantity % part.pack == 0 }
+  claim fit_their_trucks(result, part)
+
+  spread(unlimited_loads(demand, supply, part, today), demand, supply, part, today)
+}
+
+// Puts each pack on the last pickup that's in time for it, however full that is.
+fn unlimited_loads(demand: Schedule, supply: Supply, part: Part, today: Day) -> List<Load> {
   claim leave_no_day_short(result, demand, supply, today)
   claim are_in_time(result, part, today)
   claim have_no_slack(result, demand, supply, part, today)
@@ -224,6 +258,51 @@ pub fn loads(demand: Schedule, supply: Supply, part: Part, today: Day) -> List<L
   }
 
   found
+}
+
+// Works back from the last load, and moves the packs that don't fit to the pickup before.
+fn spread(
+  take waiting: List<Load>,
+  demand: Schedule,
+  supply: Supply,
+  part: Part,
+  today: Day,
+) -> List<Load> {
+  max_packs = part.max_packs else return waiting
+  truckload: Quantity = max_packs * part.pack
+  peaks = peak_needs(demand, supply, today)
+  var placed = List<Load>(), earlier = waiting.sum(load => load.quantity)
+  while waiting.pop() is some(load) {
+    if load.pickup is some(day) and load.quantity > truckload {
+      earlier -= truckload
+      placed.push(Load {
+        pickup: day,
+        quantity: truckload,
+        needed: first_above(peaks, supply.surely_arrived + earlier)
+          else panic("every pack is needed"),
+        really_needed: first_above(peaks, supply.maybe_arrived + earlier),
+      })
+
+      // The packs that are needed first move, so they keep the load's dates. With no pickup left,
+      // they go by express.
+      pickup = part.calendar.last_pickup(part.pickup_days, today, day - 1)
+      add_load(edit waiting, Load { ..load, pickup, quantity: load.quantity - truckload })
+    } else {
+      earlier -= load.quantity
+      placed.push(load)
+    }
+  }
+
+  placed.reversed()
+}
+
+// Packs that leave together make one load.
+fn add_load(edit loads: List<Load>, load: Load) {
+  if loads.last() is some(last) and last.pickup == load.pickup {
+    loads[loads.size - 1].quantity += load.quantity
+  } else {
+    loads.push(load)
+  }
 }
 
 fn in_whole_packs(missing: Quantity, pack: Pack) -> Quantity {

@@ -57,3 +57,34 @@ test "a truck in transit counts from its due date, and a promise never does" {
 
   expect loads_for(rows) == ["2027-01-15: 60 for 2027-01-18", "2027-01-18: 1 for 2027-01-21"]
 }
+
+test "packs that fit on no pickup go by express, which has no limit" {
+  expect loads_for(requiring([("2027-01-14", 100)]).with_terms("10", max_packs: "2")) == [
+    "express: 60 for 2027-01-14",
+    "2027-01-08: 20 for 2027-01-14",
+    "2027-01-11: 20 for 2027-01-14",
+  ]
+}
+
+test "packs that fit on no pickup join those that none is in time for" {
+  rows = requiring([("2027-01-08", 9), ("2027-01-18", 12), ("2027-01-19", 17)])
+  expect loads_for(rows.with_terms(pickup_days: "thursday", max_packs: "5"))
+    == ["express: 12 for 2027-01-08", "2027-01-14: 5 for 2027-01-19"]
+  expect loads_for(rows.with_terms(pickup_days: "sunday", max_packs: "5"))
+    == ["express: 17 for 2027-01-08"]
+}
+
+test "packs move back only as far as the first pickup with room" {
+  rows = requiring([("2027-01-14", 2), ("9999-12-31", 9)]).with_terms(max_packs: "5")
+  expect loads_for(rows) == [
+    "2027-01-11: 2 for 2027-01-14",
+    "9999-12-27: 2 for 9999-12-31",
+    "9999-12-28: 5 for 9999-12-31",
+  ]
+}
+
+test "a truck may hold more pieces than fit in 64 bits" {
+  largest = "{Int.max_value()}"
+  expect loads_for(requiring([("2027-01-14", 1)]).with_terms(largest, max_packs: largest))
+    == ["2027-01-11: {largest} for 2027-01-14"]
+}

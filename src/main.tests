@@ -366,6 +366,102 @@ test "a pack of 0 is refused, with its place" with scenarios {
   expect_export(rows, "plan", refused("parts.csv, line 2: pack: must be a whole number from 1"))
 }
 
+test "packs that don't fit leave on the pickups before" with scenarios {
+  rows = Rows {
+    part_columns: "part,since,transit_days,no_change_days,pack,max_packs",
+    parts: "P,2026-09-01,3,10,10,5",
+    shipments: "P,A,2026-12-01,100,",
+    receipts: "P,A,2026-12-04,100",
+    demand: "P,2027-01-08,2027-01-21,220,",
+  }
+
+  expect_plan(rows, 1, """
+    P,2027-01-14,normal,20,120,2027-01-21,2027-01-21,20
+    P,2027-01-15,normal,50,170,2027-01-21,2027-01-21,50
+    P,2027-01-18,normal,50,220,2027-01-21,2027-01-21,50
+    """)
+}
+
+test "packs that move back can make another pickup too full" with scenarios {
+  rows = Rows {
+    part_columns: "part,since,transit_days,no_change_days,max_packs",
+    parts: "P,2026-09-01,3,10,100",
+    shipments: "P,A,2026-12-01,100,",
+    receipts: "P,A,2026-12-04,100",
+    demand: "P,2027-01-08,2027-01-21,190,\nP,2027-01-08,2027-01-22,330,",
+    promises: "P,2027-01-04,2027-W02,200,",
+  }
+
+  expect_plan(rows, 1, """
+    P,2027-01-15,normal,30,130,2027-01-21,2027-01-21,0
+    P,2027-01-18,normal,100,230,2027-01-21,2027-01-21,30
+    P,2027-01-19,normal,100,330,2027-01-22,2027-01-22,100
+    """)
+}
+
+test "packs move back by pickup days, past a holiday" with scenarios {
+  rows = Rows {
+    part_columns: "part,since,transit_days,no_change_days,pack,pickup_days,max_packs",
+    parts: "P,2026-09-01,3,10,48,tuesday thursday,2",
+    shipments: "P,A,2026-12-01,100,",
+    receipts: "P,A,2026-12-04,100",
+    demand: "P,2027-01-08,2027-01-29,300,",
+    promises: "P,2027-01-04,2027-W02,300,",
+    calendar: "2027-01-21,no",
+  }
+
+  expect_plan(rows, 0, """
+    P,2027-01-14,normal,48,148,2027-01-29,2027-01-29,0
+    P,2027-01-19,normal,96,244,2027-01-29,2027-01-29,0
+    P,2027-01-26,normal,96,340,2027-01-29,2027-01-29,40
+    """)
+}
+
+test "a spread plan's totals and dates are those of its own rows" with scenarios {
+  rows = Rows {
+    part_columns: "part,since,transit_days,no_change_days,max_packs",
+    parts: "P,2026-09-01,3,10,25",
+    shipments: "P,A,2026-12-01,100,\nP,B,2026-12-14,200,",
+    receipts: "P,A,2026-12-04,100\nP,B,2026-12-17,170",
+    demand: "P,2027-01-08,2027-01-21,240,",
+    resets: "supplier,2027-01-15,P,,",
+  }
+
+  expect_plan(rows, 1, """
+    P,2027-01-14,normal,20,220,2027-01-21,2027-01-21,20
+    P,2027-01-15,normal,25,245,2027-01-21,2027-01-21,25
+    P,2027-01-18,normal,25,25,2027-01-21,,25
+    """)
+}
+
+test "a pickup that's exactly full stays as it is" with scenarios {
+  rows = Rows {
+    part_columns: "part,since,transit_days,no_change_days,pack,max_packs",
+    parts: "P,2026-09-01,3,10,48,2",
+    shipments: "P,A,2026-12-01,100,",
+    receipts: "P,A,2026-12-04,100",
+    demand: "P,2027-01-08,2027-01-14,150,\nP,2027-01-08,2027-01-15,190,\nP,2027-01-08,2027-01-18,196,\nP,2027-01-08,2027-01-19,197,",
+    promises: "P,2027-01-04,2027-W02,300,",
+  }
+
+  expect_plan(rows, 1, """
+    P,2027-01-11,normal,96,196,2027-01-14,2027-01-14,96
+    P,2027-01-15,normal,48,244,2027-01-19,2027-01-19,0
+    """)
+}
+
+test "a blank max_packs is no limit" with scenarios {
+  rows = Rows {
+    part_columns: "part,since,transit_days,no_change_days,pack,max_packs",
+    parts: "P,2026-09-01,3,10,10,",
+    shipments: "P,A,2026-12-01,100,",
+    receipts: "P,A,2026-12-04,100",
+    demand: "P,2027-01-08,2027-01-21,220,",
+  }
+
+  expect_plan(rows, 1, "P,2027-01-18,normal,120,220,2027-01-21,2027-01-21,120")
+}
+
 test "a max_packs of 0 is refused, with its place" with scenarios {
   rows = Rows {
     part_columns: "part,since,transit_days,no_change_days,max_packs",
