@@ -6,7 +6,7 @@ import time
 import ./export { Export }
 import ./helpers { Rows, on }
 import ./history { AnyDay, Delay, History, Line, PastDay, Pieces, today, total }
-import ./packs { Order, PackSize, Situation, Terms, WeekdayNumber }
+import ./packs { Order, PackSize, Situation, Terms, TruckSize, WeekdayNumber }
 import ./plans { Moved, NearDay, Plan, last_day }
 import ./rebase
 import ./shipping
@@ -25,6 +25,10 @@ type Story {
   promises_counted_on: [NearDay?; 6],
   promises: [Pieces; 6],
   terms: Terms = Terms {},
+}
+
+fn Story.with_limit(self, max_packs: TruckSize?) -> Story {
+  Story { ..self, terms: Terms { ..@terms, max_packs } }
 }
 
 fn date(day: Int) -> time.Date {
@@ -117,7 +121,11 @@ fn Story.written(self, supplier_ends: [YearEnd] = [], manufacturer_ends: [YearEn
   }
 
   for day in Set.of(@history.holidays) { rows.calendar.add("{date(day)},no\n") }
-  rows.with_terms("{@terms.pack}", @terms.pickup_days.map(day => weekday_names[day]).join(" "))
+  rows.with_terms(
+    "{@terms.pack}",
+    @terms.pickup_days.map(day => weekday_names[day]).join(" "),
+    @terms.max_packs.map(most => "{most}") else "",
+  )
 }
 
 // The model
@@ -338,6 +346,24 @@ test "long plans follow the model, through holidays and coming resets" (seed: u6
     }
 
     expect_plan_matches(rows.assessment(), story, amounts)
+
+    story.terms.max_packs = TruckSize(1 + rng.below(8))
+    limited = Rows { ..story.written(), resets: rows.resets }
+    expect_plan_matches(limited.assessment(), story, amounts)
+  }
+}
+
+test "a limit changes no other table, and the plan only if a pickup exceeds it" (
+  story: Story,
+  most: TruckSize,
+) {
+  unlimited = [story.with_limit(none).written().assessment()]
+  limited = [story.with_limit(most).written().assessment()]
+  is_exceeded = shipping.plan(unlimited[0])
+    .any(row => row.freight is :normal and row.quantity > most * story.terms.pack)
+  for choice in Export.all {
+    is_changed = export.as_csv(choice, limited) != export.as_csv(choice, unlimited)
+    expect is_changed == (choice is :plan and is_exceeded)
   }
 }
 

@@ -4,9 +4,15 @@ import ./history { History, today, total }
 import ./plans { last_day }
 
 pub type PackSize = Int where 1 <= it <= 6
+pub type TruckSize = Int where 1 <= it <= 8
 
 // With no pickup days, every day is one. Monday is 0.
-pub data Terms { pack: PackSize = 1, pickup_days: List<WeekdayNumber> = [] }
+pub data Terms {
+  pack: PackSize = 1,
+  pickup_days: List<WeekdayNumber> = [],
+  max_packs: TruckSize? = none,
+}
+
 pub type WeekdayNumber = Int where 0 <= it < 7
 
 // Each list has a value for every day.
@@ -43,11 +49,10 @@ fn Situation.first_short_day(self, arrived: Int, orders: [Order]) -> Int? {
   none
 }
 
-fn Situation.departure(self, needed: Int) -> (Int, Text) {
-  for day in reverse today..needed + 1 {
+fn Situation.last_pickup(self, is_soon_enough: fn(Int) -> Bool) -> (Int, Text) {
+  for day in reverse today..last_day + 1 {
     is_pickup = @terms.pickup_days.is_empty() or @terms.pickup_days.any(each => each == day % 7)
-    due = @history.next_working_day(day + @history.transit_days)
-    if is_pickup and @history.works_on(day) and due <= needed { return (day, "normal") }
+    if is_pickup and @history.works_on(day) and is_soon_enough(day) { return (day, "normal") }
   }
 
   (today, "express")
@@ -66,18 +71,40 @@ fn Situation.supplier_total(self, orders: [Order]) -> Int {
   running
 }
 
+// Each of `packs` is one pack, and they're in the order that they're needed. While any pickup is
+// too full, the first of its packs moves to the pickup before.
+fn Situation.move_excess(self, edit packs: List<Order>) {
+  most = @terms.max_packs else return
+  for day in reverse today..last_day + 1 {
+    loaded = List
+      .filled_by(packs.size, at => at)
+      .filter(at => packs[at].ship_on == day and packs[at].freight == "normal")
+    (ship_on, freight) = @last_pickup(earlier => earlier < day)
+    for at in loaded.first_items(max(loaded.size - most, 0)) {
+      packs[at] = Order { ..packs[at], ship_on, freight }
+    }
+  }
+}
+
 pub fn Situation.orders(self) -> List<Order> {
   if @required[last_day] is none { return [] }
 
   (lower, higher) = @history.books().counts()
+  var packs = List<Order>()
+  while @first_short_day(lower, packs) is some(needed) {
+    (ship_on, freight) =
+      @last_pickup(day => @history.next_working_day(day + @history.transit_days) <= needed)
+    packs.push(Order { ship_on, freight, pieces: @terms.pack, needed })
+  }
+
+  @move_excess(edit packs)
   var orders = List<Order>()
-  while @first_short_day(lower, orders) is some(needed) {
-    (ship_on, freight) = @departure(needed)
-    if orders.find_where(order => order.ship_on == ship_on and order.freight == freight)
+  for pack in packs {
+    if orders.find_where(order => order.ship_on == pack.ship_on and order.freight == pack.freight)
         is some(at) {
-      orders[at].pieces += @terms.pack
+      orders[at].pieces += pack.pieces
     } else {
-      orders.push(Order { ship_on, freight, pieces: @terms.pack, needed })
+      orders.push(pack)
     }
   }
 

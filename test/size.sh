@@ -68,3 +68,17 @@ check_plan() {
 
 check_plan '' 300000 yes
 check_plan sunday 1 no
+
+# A truck holds one piece, and a trillion are needed in 300,000 days, all of which are worked. So
+# each day has a row, and the rest goes by express.
+generate 0 0
+printf 'part,since,transit_days,no_change_days,max_packs\nP,2026-01-01,0,14,1\n' > in/parts.csv
+printf 'day,working\nsaturday,yes\nsunday,yes\n' > in/calendar.csv
+echo 'P,2026-12-28,2848-05-11,1000000000000' >> in/demand.csv
+start=$(date +%s)
+code=0
+"$PROGRAM" in --as-of 2026-12-28 --csv plan > out || code=$?
+echo "spreading a load over 300000 pickups took $(( $(date +%s) - start )) s"
+[ "$code" = 1 ]
+[ "$(grep -c ',normal,1,' out)" = 300000 ]
+grep -q '^P,2026-12-28,express,999999700000,' out
