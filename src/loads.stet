@@ -1,10 +1,12 @@
 // Works out how many packs the supplier has to ship, and the last day on which each can leave.
 
+part proofs/loads
+
 import ./calendar { Day }
 import ./forecast { Supply, due_by }
 import ./parts { Part }
 import ./schedule { Point, Quantity, Schedule }
-import ./sheets { Pack }
+import ./sheets { Pack, PackCount }
 
 // The packs that leave together.
 pub data Load {
@@ -137,6 +139,42 @@ pub spec fn fit_their_trucks(loads: [Load], part: Part) -> Bool {
   }
 }
 
+// With a pack less than `asked`, some day is short that no pickup is in time for, from `from` on.
+spec fn cannot_wait(
+  asked: Int,
+  from: Int,
+  demand: Schedule,
+  supply: Supply,
+  part: Part,
+  today: Day,
+) -> Bool {
+  any day: Day {
+    day >= today
+      and need(demand, supply, day) > supply.surely_arrived + asked - part.pack
+      and is_too_late(part, from, day)
+  }
+}
+
+// No pack could be left out or leave later, even if a truck held any number.
+spec fn none_can_wait(
+  loads: [Load],
+  demand: Schedule,
+  supply: Supply,
+  part: Part,
+  today: Day,
+) -> Bool {
+  every at in 0..loads.size {
+    cannot_wait(
+      pieces(loads[..at + 1]),
+      next_chance(loads[..at + 1], today),
+      demand,
+      supply,
+      part,
+      today,
+    )
+  }
+}
+
 spec fn fills_next_pickup(load: Load, part: Part, from: Int) -> Bool {
   part.max_packs is some(most)
     and load.quantity == most * part.pack
@@ -159,12 +197,14 @@ pub spec fn have_no_slack(
   every at in 0..loads.size {
     (at + 1 < loads.size
         and fills_next_pickup(loads[at + 1], part, next_chance(loads[..at + 1], today)))
-      or any day: Day {
-        day >= today
-          and need(demand, supply, day)
-            > supply.surely_arrived + pieces(loads[..at + 1]) - part.pack
-          and is_too_late(part, next_chance(loads[..at + 1], today), day)
-      }
+      or cannot_wait(
+        pieces(loads[..at + 1]),
+        next_chance(loads[..at + 1], today),
+        demand,
+        supply,
+        part,
+        today,
+      )
   }
 }
 
@@ -207,14 +247,28 @@ pub fn loads(demand: Schedule, supply: Supply, part: Part, today: Day) -> List<L
   claim every load in result { load.quantity > 0 and load.quantity % part.pack == 0 }
   claim fit_their_trucks(result, part)
 
-  spread(unlimited_loads(demand, supply, part, today), demand, supply, part, today)
+  // A limit that no pickup exceeds changes nothing.
+  claim if fit_their_trucks(unlimited_loads(demand, supply, part, today), part) {
+    result == unlimited_loads(demand, supply, part, today)
+  }
+
+  unlimited = unlimited_loads(demand, supply, part, today)
+  max_packs = part.max_packs else return unlimited
+
+  spec job = Job { demand, supply, part, today }
+  proof unlimited_are_waiting(unlimited, unlimited.size, job)
+  spec enough = unlimited
+  found = spread(unlimited, max_packs, demand, supply, part, today)
+  proof spread_keep_the_rules(found, job)
+  proof dated_leave_no_day_short(found, enough, job)
+  found
 }
 
 // Puts each pack on the last pickup that's in time for it, however full that is.
 fn unlimited_loads(demand: Schedule, supply: Supply, part: Part, today: Day) -> List<Load> {
   claim leave_no_day_short(result, demand, supply, today)
   claim are_in_time(result, part, today)
-  claim have_no_slack(result, demand, supply, part, today)
+  claim none_can_wait(result, demand, supply, part, today)
   claim are_dated(result, demand, supply, today)
   claim every load in result { load.quantity > 0 and load.quantity % part.pack == 0 }
 
@@ -234,7 +288,7 @@ fn unlimited_loads(demand: Schedule, supply: Supply, part: Part, today: Day) -> 
     }
 
     invariant are_in_time(found, part, today)
-    invariant have_no_slack(found, demand, supply, part, today)
+    invariant none_can_wait(found, demand, supply, part, today)
     invariant are_dated(found, demand, supply, today)
 
     missing = peak.total - supply.surely_arrived - asked
@@ -263,25 +317,55 @@ fn unlimited_loads(demand: Schedule, supply: Supply, part: Part, today: Day) -> 
 // Works back from the last load, and moves the packs that don't fit to the pickup before.
 fn spread(
   take waiting: List<Load>,
+  max_packs: PackCount,
   demand: Schedule,
   supply: Supply,
   part: Part,
   today: Day,
 ) -> List<Load> {
-  max_packs = part.max_packs else return waiting
+  spec job = Job { demand, supply, part, today }
+  proved require part.max_packs == max_packs
+    and are_waiting(waiting, job)
+    and meet(waiting, [], job)
+  claim are_spread(result, job) and pieces(result) == pieces(old waiting)
+  claim if fit_their_trucks(old waiting, part) { result == old waiting }
+
   truckload: Quantity = max_packs * part.pack
   peaks = peak_needs(demand, supply, today)
   var placed = List<Load>(), earlier = waiting.sum(load => load.quantity)
+  spec total = earlier
   while waiting.pop() is some(load) {
+    invariant earlier == pieces(waiting) and earlier + pieces(placed) == total
+    invariant are_waiting(waiting, job)
+    invariant meet(waiting, placed, job)
+    invariant are_placed(placed, earlier, job)
+    invariant if fit_their_trucks(old waiting, part) { waiting + placed.reversed() == old waiting }
+
     if load.pickup is some(day) and load.quantity > truckload {
       earlier -= truckload
-      placed.push(Load {
+      full = Load {
         pickup: day,
         quantity: truckload,
         needed: first_above(peaks, supply.surely_arrived + earlier)
           else panic("every pack is needed"),
         really_needed: first_above(peaks, supply.maybe_arrived + earlier),
-      })
+      }
+
+      prove is_first_short(full.needed, supply.surely_arrived + earlier, demand, supply, today)
+      prove is_first_short(
+        full.really_needed,
+        supply.maybe_arrived + earlier,
+        demand,
+        supply,
+        today,
+      )
+      prove is_right(load, pieces(waiting), job)
+      prove full.needed >= load.needed
+      prove is_in_time(part, day, full.needed)
+      prove truckload % part.pack == 0
+      prove is_right(full, earlier, job)
+      prove is_placed(full, earlier, placed.last(), job)
+      placed.push(full)
 
       // The packs that are needed first move, so they keep the load's dates. With no pickup left,
       // they go by express.
@@ -293,6 +377,7 @@ fn spread(
     }
   }
 
+  proof placed_are_spread(placed, placed.reversed(), placed.size, job)
   placed.reversed()
 }
 

@@ -3,7 +3,9 @@
 import ./assess { Assessment }
 import ./calendar { Day }
 import ./forecast { coming, due_by }
-import ./loads { Load, are_dated, are_in_time, have_no_slack, leave_no_day_short, loads, pieces }
+import ./loads {
+  Load, are_dated, are_in_time, fit_their_trucks, have_no_slack, leave_no_day_short, loads, pieces,
+}
 import ./resets { Reset }
 import ./schedule { Quantity }
 
@@ -53,6 +55,13 @@ pub fn plan(assessment: Assessment) -> List<Row> {
     row.quantity > 0 and row.quantity % assessment.part.pack == 0
   }
 
+  // The rows are just the loads, so a limit that changes no load changes no row's size or dates.
+  claim if not assessment.part.releases.is_empty() {
+    as_loads(result)
+      == loads(assessment.demand.schedule, assessment.supply, assessment.part, assessment.today)
+  }
+
+  claim fit_their_trucks(as_loads(result), assessment.part)
   claim every row in result { row.freight is :normal or row.ship_on == assessment.today }
   claim every at, row in result {
     row.not_promised == unpromised(row, pieces(as_loads(result)[..at + 1]), assessment.supply)
