@@ -351,19 +351,7 @@ fn spread(
         really_needed: first_above(peaks, supply.maybe_arrived + earlier),
       }
 
-      prove is_first_short(full.needed, supply.surely_arrived + earlier, demand, supply, today)
-      prove is_first_short(
-        full.really_needed,
-        supply.maybe_arrived + earlier,
-        demand,
-        supply,
-        today,
-      )
-      prove is_right(load, pieces(waiting), job)
-      prove full.needed >= load.needed
-      prove is_in_time(part, day, full.needed)
-      prove truckload % part.pack == 0
-      prove is_right(full, earlier, job)
+      proof full_truck_is_right(full, load, earlier, job)
       prove is_placed(full, earlier, placed.last(), job)
       placed.push(full)
 

@@ -5,14 +5,19 @@ part of loads
 
 spec data Job { demand: Schedule, supply: Supply, part: Part, today: Day }
 
+spec fn is_dated(load: Load, earlier: Int, job: Job) -> Bool {
+  Job { demand, supply, today, .. } = job
+  is_first_short(load.needed, supply.surely_arrived + earlier, demand, supply, today)
+    and is_first_short(load.really_needed, supply.maybe_arrived + earlier, demand, supply, today)
+}
+
 // All that's asked of a load by itself, if the loads before it have `earlier` pieces.
 spec fn is_right(load: Load, earlier: Int, job: Job) -> Bool {
-  Job { demand, supply, part, today } = job
+  Job { part, today, .. } = job
   load.quantity > 0
     and load.quantity % part.pack == 0
     and (if load.pickup is some(day) { day >= today and is_in_time(part, day, load.needed) })
-    and is_first_short(load.needed, supply.surely_arrived + earlier, demand, supply, today)
-    and is_first_short(load.really_needed, supply.maybe_arrived + earlier, demand, supply, today)
+    and is_dated(load, earlier, job)
 }
 
 spec fn fits(load: Load, part: Part) -> Bool {
@@ -79,13 +84,18 @@ proof fn unlimited_are_waiting(loads: [Load], count: Int, job: Job) {
   require every load in loads { load.quantity > 0 and load.quantity % job.part.pack == 0 }
   claim are_waiting(loads[..count], job) and meet(loads[..count], [], job)
 
-  if count > 0 {
-    at = count - 1
-    unlimited_are_waiting(loads, at, job)
-    prove is_right(loads[at], pieces(loads[..at]), job)
-    prove is_last_chance(loads[at].pickup, pieces(loads[..at + 1]), job)
-    prove loads[..at + 1][..at] == loads[..at]
-  }
+  if count > 0 { unlimited_are_waiting(loads, count - 1, job) }
+}
+
+// The packs that stay on a pickup are needed no sooner than the load was, so they're in time too.
+proof fn full_truck_is_right(full: Load, load: Load, earlier: Int, job: Job) {
+  require is_right(load, earlier + full.quantity - load.quantity, job)
+  require full.pickup == load.pickup and full.quantity < load.quantity
+  require job.part.max_packs is some(most) and full.quantity == most * job.part.pack
+  require is_dated(full, earlier, job)
+  claim is_right(full, earlier, job)
+
+  prove full.needed >= load.needed
 }
 
 proof fn placed_are_spread(placed: [Load], loads: [Load], count: Int, job: Job) {
@@ -95,15 +105,7 @@ proof fn placed_are_spread(placed: [Load], loads: [Load], count: Int, job: Job) 
     is_placed(loads[i], pieces(loads[..i]), loads.get(i + 1), job)
   }
 
-  if count > 0 {
-    at = count - 1
-    placed_are_spread(placed, loads, at, job)
-    left = placed[..placed.size - at]
-    prove left.last() == loads[at]
-    prove left[..left.size - 1] == placed[..placed.size - at - 1]
-    prove left[..left.size - 1].last() == loads.get(at + 1)
-    prove is_placed(loads[at], pieces(loads[..at]), loads.get(at + 1), job)
-  }
+  if count > 0 { placed_are_spread(placed, loads, count - 1, job) }
 }
 
 proof fn spread_keep_the_rules(loads: [Load], job: Job) {
@@ -129,7 +131,6 @@ proof fn dated_leave_no_day_short(loads: [Load], enough: [Load], job: Job) {
       need(job.demand, job.supply, day) <= job.supply.surely_arrived + needed_by(loads, day)
     }
   } by {
-    prove needed_by(enough, day) <= pieces(enough)
     all_come_by_a_short_day(loads, loads.size, day, job)
   }
 }
