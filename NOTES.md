@@ -89,8 +89,6 @@
   `since`, even in a release that has been replaced, or is from after the day of the report.
 - In `pickup_days`, a weekday may be repeated, and so may the spaces. A tab between names is a bad row.
 - Pickup days that are never worked aren't a bad row. All of that part's plan is then `express`.
-- Packs that don't fit on a pickup leave on the one before, in one row with any that leave then already,
-  and so on back. Those that are needed first move, so the later trucks are the full ones.
 - The plan's Supplier total starts from the supplier's own total, with any disputed or overdue pieces.
   Only a reset's `amount` counts there, so one with just a `schedule_amount` restarts it from 0. An
   amount that's more than the total takes it below 0.

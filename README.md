@@ -45,18 +45,23 @@ on the lower count, and on each shipment in transit from its due date, so it als
 truck is due. It doesn't count on promises, since these shipments are how they get kept. So even a `covered`
 part can have an express row. The plan changes neither the status nor the exit code.
 
-- **Ship on** is the last day, from today on, that's both a working day and a pickup day, and from which
-  the packs would be due in time. They're due after `transit_days`, or on the next working day. A pickup on
-  a holiday is skipped. **The plan uses the manufacturer's calendar for the supplier too.**
+- **Ship on** is the last day, from today on, that's both a working day and a pickup day, whose truck has
+  room, and from which the packs would be due in time. They're due after `transit_days`, or on the next working
+  day. A pickup on a holiday is skipped. **The plan uses the manufacturer's calendar for the supplier too.**
 - **Freight** is `normal`, or `express` for the packs that have no such day. Those make one row, which
   comes first and is dated today, working day or not.
 - **Supplier total** is what the supplier's own books will show after the row, if it ships just the plan.
   It allows for all of the supplier's resets before that day, including those still to come.
-- **Needed** is the first day that would be short without the row's first pack.
+- **Needed** is the first day that would be short without the row's first pack. Several rows can share one.
 - **Really needed** is the first day that's short by the higher count, with what's in transit and only the
   earlier rows. If it's later than Needed, or blank, recount before you pay for express freight.
 - **Not promised** is what you have to negotiate: this row and the earlier ones, less what the promises
   still bring by Needed, kept between 0 and the row's Quantity.
+
+If a part has a `max_packs`, the packs that don't fit on a pickup leave on the one before, in one row with any
+that leave then already, and so on back. Those that are needed first move, so the later trucks are the full
+ones. With 5 packs to a truck, 12 that have to leave by Monday become 2 on Thursday, 5 on Friday and 5 on Monday.
+**Packs that fit on no pickup from today on go in the express row.** That isn't a pickup, so it has no limit.
 
 ## The files
 
@@ -65,7 +70,7 @@ The folder holds UTF-8 CSV files, as in [example/](example). Dates are like 2027
 
 | File | Columns | A row is |
 |-|-|-|
-| parts.csv | part, since, transit_days, no_change_days, [pack], [pickup_days] | the terms. Both totals were 0 as the day `since` began |
+| parts.csv | part, since, transit_days, no_change_days, [pack], [pickup_days], [max_packs] | the terms. Both totals were 0 as the day `since` began |
 | shipments.csv | part, shipment, date, total, [due] | the supplier's total after a shipment |
 | receipts.csv | part, shipment, date, total | the manufacturer's total after receiving one |
 | demand.csv | part, issued, date, total, [counted_on] | what the manufacturer requires by a day |
@@ -76,6 +81,8 @@ The folder holds UTF-8 CSV files, as in [example/](example). Dates are like 2027
 - `pack` is the pieces in a pack, a whole number from 1. Blank means 1.
 - `pickup_days` has weekday names in any case, separated by spaces, such as `tuesday thursday`. Blank means
   every day.
+- `max_packs` is the most packs of that part that one pickup takes, a whole number from 1. Blank means no
+  limit. Parts don't share a truck.
 - A row with a blank `shipment` is a correction, a return or a balance brought forward.
 - A part's rows with the same `issued` date are one release. Keep the earlier releases in demand.csv,
   since changes are found by comparing each with the one before.
@@ -127,15 +134,18 @@ Proved of a part's whole assessment, for any shipments, receipts, releases and d
   days by which it, or the release before it, has neither a row nor a backlog. The opening that's
   assumed there is only tested.
 
-Proved of the shipping plan for such an assessment, with any pack, transit time, pickup days and calendar.
-Telling whether a given date is a working day or a pickup day is only tested.
+Proved of the shipping plan for such an assessment, with any pack, `max_packs`, transit time, pickup days and
+calendar. Telling whether a given date is a working day or a pickup day is only tested.
 
 - If every row arrives by its Needed date, no day is short by the lower count, with each shipment in transit
   counted once, from its due date. A part with no demand has no rows.
 - Each `normal` row leaves on a working pickup day, from today on, and is due by its Needed date. They're in
   order, one a day. Only the first row can be `express`, and it's dated today.
 - Each row is whole packs, and none can be left out or leave later. With a pack less in any row, some day
-  would be short that no later pickup is in time for. For an express row, no pickup at all is.
+  would be short that no later pickup is in time for, or else the very next pickup is full, with a row of
+  which the same is true. For an express row, every pickup from today on counts as later.
+- No `normal` row has more than `max_packs`. If none would without the limit, the limit changes no row's
+  dates, Freight or Quantity.
 - Needed, Really needed and Not promised are as described above.
 
 Proved of single steps. What's passed to them is only tested.
@@ -162,9 +172,10 @@ transit), the status, the exit code, the warnings, the rest of the rebased table
 that resets change nothing else in the plan, and the report.
 
 Generated histories are compared with a day-by-day model. They have miscounts, losses, corrections,
-returns, double bookings, split receipts, wrong numbers, many releases, `counted_on`, resets, packs and
-pickup days. The lower count is also compared with what really arrived in them. 2,000 parts with 250
-shipments each take about 2 seconds and 350 MB, and a plan of 300,000 rows about a second.
+returns, double bookings, split receipts, wrong numbers, many releases, `counted_on`, resets, packs,
+pickup days and full trucks. The lower count is also compared with what really arrived in them. 2,000 parts with
+250 shipments each take about 2 seconds and 350 MB, and a plan of 300,000 rows about a second.
 
 Checked as it runs: no schedule falls, the books and releases are in order, no release that's used is
-from after the day of the report, and no number overflows.
+from after the day of the report, the packs that stay on an overfull pickup are needed, and no
+number overflows.
