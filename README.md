@@ -109,67 +109,74 @@ receipt, or a surplus may be a truck that's still in transit. But there are limi
 
 ## What's proved and what's tested
 
-Proved of a part's whole assessment, for any shipments, receipts, releases and dated promises:
+The proofs start from a part's history, once it's been put together from the files. Putting it together is only
+tested, apart from the single steps below. That includes working out a shipment's due date, picking the
+supplier's latest release, leaving out rows from after the day of the report, and telling whether a date is a
+working day or a pickup day.
 
-- First short and Really short are each the first day on which more is required than will have come,
-  by their count of what has arrived, and by the amount given. With no date, no day is short, or there's
-  no demand. First short is never the later one.
-- What will come is each shipment that has no receipt and isn't past due, once, on its due date, and
-  what the promises that haven't been missed add to the total shipped. If the higher count and what's
-  in transit come to more than that total, a promise only adds to their sum.
-- A part is really short by any day on which more is required than has been promised by then, than was
-  shipped, and than was received plus what's in transit.
+Proved of the shortages, differences and changes, for any history:
+
+- First short is the first day on which more is required than will have come, by the lower count, and By is
+  how much more. Really short is the first such day by the higher count, and is never sooner. With no date,
+  no day is short, or there's no demand.
 - What's required is the latest release's total, or before its first row, the backlog that it carries.
+- A shipment that has no receipt and isn't past due is counted once, on its due date.
+- A promise that hasn't been missed brings only what it adds to the total shipped. If the higher count and
+  what's in transit come to more than that total, it brings only what it adds to them.
+- A part is really short by any day that requires more than each of these: what's promised by then, what was
+  shipped, and what was received plus what's in transit.
 - The lower count is never above what was received, or what was shipped less what's in transit.
-- An unconfirmed receipt can't make up for goods that are missing from a shipment since the last
-  agreement. They stay out of the lower count, except as far as the supplier's blank rows take off more
-  than the manufacturer's, or a blank receipt is dated no earlier than a partly received shipment left.
-  Those are read as a write-off and a recount, which may be wrong.
-- The higher count is at least either total less what's in transit, and no more than one of the books
-  says has arrived. If the only differences are goods in transit, both counts are what was received.
+- The higher count is never above the larger of those two, and never below either side's total less what's
+  in transit. If the only differences are goods in transit, both counts are what was received.
+- Goods that are missing from a shipment since the last agreement stay out of the lower count, and an
+  unconfirmed receipt can't make up for them. There are two exceptions, and each is a guess that may be wrong.
+  What the supplier's blank rows take off beyond the manufacturer's can be read as a write-off. A blank receipt
+  can be read as the recount of a partly received shipment that had left by then.
 - The differences add up to the whole gap, and include every shipment since the last agreement that
   the sides count differently.
-- Each change is inside its release's period, and isn't zero. For the latest release and any whose period
-  lasts, the changes add up, on each day of it, to how far the running total moved. That leaves out the
-  days by which it, or the release before it, has neither a row nor a backlog. The opening that's
-  assumed there is only tested.
+- Each change is inside its release's no-change period, and isn't zero.
+- Up to each day of that period, a release's changes add up to how far it moved the running total. This is for
+  the latest release, and any whose period still lasts. It's only tested for days on which that release, or the
+  one before it, has no row or backlog yet, since what was due there has to be assumed.
 
-Proved of the shipping plan for such an assessment, with any pack, `max_packs`, transit time, pickup days and
-calendar. Telling whether a given date is a working day or a pickup day is only tested.
+Proved of the shipping plan, for any history, pack, `max_packs`, transit time, pickup days and calendar:
 
 - If every row arrives by its Needed date, no day is short by the lower count, with each shipment in transit
   counted once, from its due date. A part with no demand has no rows.
 - Each `normal` row leaves on a working pickup day, from today on, and is due by its Needed date. They're in
   order, one a day. Only the first row can be `express`, and it's dated today.
-- Each row is whole packs, and none can be left out or leave later. With a pack less in any row, some day
-  would be short that no later pickup is in time for, or else the very next pickup is full, with a row of
-  which the same is true. For an express row, every pickup from today on counts as later.
-- No `normal` row has more than `max_packs`. If none would without the limit, the limit changes no row's
-  dates, Freight or Quantity.
-- Needed, Really needed and Not promised are as described above.
+- Each row is whole packs. No pack can be left out, and none can leave later: each later pickup is too late for
+  it, or is full of packs that can't leave later either. For an express row, today's pickup counts as later.
+- No `normal` row has more than `max_packs`. **That counts only the plan's own rows, and not what has already
+  been shipped today,** so today's truck can still be given too much.
+- If the plan without the limit already fits its trucks, the limit changes no row's dates, Freight or Quantity.
+- Needed and Really needed are as described above. So is the arithmetic of Not promised, but it's only tested
+  that it's given the right promises.
 
-Proved of single steps. What's passed to them is only tested.
+Proved of single steps. What's passed to them, and what's done with their answers, is only tested.
 
-- A reset takes off its stated amounts. With none, a total of 0 on the next day means what the last total
-  before it did, and the backlog carries over. No other day takes anything off. This needs at most one
-  reset a day for a side, which is tested.
+- A reset takes off its stated amounts. With none, the count restarts from 0 with no piece gained or lost, and
+  the backlog carries over. No other day takes anything off. This needs at most one reset a day for a side,
+  which is tested.
 - Each row gets back all that was reset before its date, or the day that it's counted on.
 - No part that's loaded has two shipments with the same number, which the proofs above need.
 - A promise is dated on its week's last working day, or on the first one after a week that has none.
-  Reading the calendar and telling a date's weekday are only tested.
-- An agreement settles trucks that have no receipt only as far as something other than a double booking
-  could account for them: receipts with an unknown number or none, overcounts in a single receipt, and
-  what the supplier's blank rows take off. That's in total, over all that's settled.
-- No agreement settles a surplus whose last receipt is from the day that a truck in transit left, or later.
-  The lower count leaves out at least the largest such surplus, up to what's in transit. For this rule and
-  the one above, a line's number of receipts and the date of its last are only tested.
+- No agreement uses a double booking to settle a truck with no receipt. In all, such trucks are settled only up
+  to what else could account for them: receipts with an unknown number or none, overcounts in a single receipt,
+  and what the supplier's blank rows take off.
+- No agreement settles a surplus that could be a truck in transit, which is one whose last receipt is from the
+  day that the truck left, or later. The lower count leaves out at least the largest such surplus, up to what's
+  in transit.
 - Rebasing changes no day's balance.
 
-Only tested: reading the files, the rest of choosing the last agreed shipment, the reason for each
-difference, the dates and amounts that blank rows and unknown receipts are listed with, the exact counts
-within the limits above (so returns, the supplier's upward corrections and receipts that may be goods in
-transit), the status, the exit code, the warnings, the rest of the rebased table, the plan's Supplier total,
-that resets change nothing else in the plan, and the report.
+Also only tested:
+
+- The rest of choosing the last agreed shipment, including how many receipts a shipment has, and the last one's date.
+- The exact lower and higher counts, within the limits above. That's where returns, the supplier's upward
+  corrections and receipts that may be goods in transit are decided.
+- The reason for each difference, and the dates and amounts that blank rows and unknown receipts are listed with.
+- The plan's Supplier total, and that resets change nothing else in the plan.
+- The status, the exit code, the warnings, the rest of the rebased table, and printing the report.
 
 Generated histories are compared with a day-by-day model. They have miscounts, losses, corrections,
 returns, double bookings, split receipts, wrong numbers, many releases, `counted_on`, resets, packs,
