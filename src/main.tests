@@ -474,3 +474,28 @@ test "a max_packs of 0 is refused, with its place" with scenarios {
   message = "parts.csv, line 2: max_packs: must be a whole number from 1"
   expect_export(rows, "plan", refused(message))
 }
+
+// A truck holds 50, and B took the supplier's total from 100 to `total` today.
+fn shipped_today(total: Int, demand: Str) -> Rows {
+  Rows {
+    part_columns: "part,since,transit_days,no_change_days,pack,max_packs",
+    parts: "P,2026-09-01,3,10,10,5",
+    shipments: "P,A,2026-12-01,100,\nP,B,2027-01-08,{total},",
+    receipts: "P,A,2026-12-04,100",
+    demand,
+  }
+}
+
+test "a truck that has left full today isn't filled again" with scenarios {
+  rows = shipped_today(150, "P,2027-01-08,2027-01-11,200,")
+  expect_plan(rows, 1, "P,2027-01-08,express,50,200,2027-01-11,2027-01-11,50")
+}
+
+test "what has left today takes room in whole packs, and only today" with scenarios {
+  rows = shipped_today(125, "P,2027-01-08,2027-01-11,200,\nP,2027-01-08,2027-01-14,255,")
+  expect_plan(rows, 1, """
+    P,2027-01-08,express,60,185,2027-01-11,2027-01-11,60
+    P,2027-01-08,normal,20,205,2027-01-11,2027-01-11,20
+    P,2027-01-11,normal,50,255,2027-01-14,2027-01-14,50
+    """)
+}
