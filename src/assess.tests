@@ -353,14 +353,35 @@ test "long plans follow the model, through holidays and coming resets" (seed: u6
   }
 }
 
+// A story with small trucks, some of which have left today, and needs that are soon.
+fn crowded_story(edit rng: random.Rng) -> Story {
+  var story = busy_story(edit rng)
+  story.history.transit_days = Delay(rng.below(5))
+  story.terms = Terms { pack: PackSize(1 + rng.below(3)), max_packs: TruckSize(1 + rng.below(5)) }
+  for edit truck in story.history.trucks {
+    if rng.below(2) == 0 { truck.left = today }
+  }
+
+  story
+}
+
+test "the plan leaves room for what has left today, as the model says" (seed: u64) {
+  var rng = random.new(seed)
+  for _ in 0..5 { expect_story_matches(crowded_story(edit rng), [], []) }
+}
+
 test "a limit changes no other table, and the plan only if a pickup exceeds it" (
   story: Story,
   most: TruckSize,
 ) {
   unlimited = [story.with_limit(none).written().assessment()]
   limited = [story.with_limit(most).written().assessment()]
-  is_exceeded = shipping.plan(unlimited[0])
-    .any(row => row.freight is :normal and row.quantity > most * story.terms.pack)
+  terms = story.with_limit(most).terms
+  is_exceeded = shipping.plan(unlimited[0]).any(row => {
+    room = terms.room(story.history.books().sent, story_day(row.ship_on)) else panic("it's limited")
+    row.freight is :normal and row.quantity > room * terms.pack
+  })
+
   for choice in Export.all {
     is_changed = export.as_csv(choice, limited) != export.as_csv(choice, unlimited)
     expect is_changed == (choice is :plan and is_exceeded)

@@ -5,6 +5,7 @@ part proofs/loads
 import ./calendar { Day }
 import ./forecast { Supply, due_by }
 import ./parts { Part }
+import ./pickups { room }
 import ./schedule { Point, Quantity, Schedule }
 import ./sheets { Pack, PackCount }
 
@@ -130,11 +131,11 @@ spec fn is_too_late(part: Part, from: Int, needed: Day) -> Bool {
   }
 }
 
-// Express freight isn't a pickup, so it has no limit.
-pub spec fn fit_their_trucks(loads: [Load], part: Part) -> Bool {
+// What has left today counts too. The plan's express freight isn't a pickup, so it has no limit.
+pub spec fn fit_their_trucks(loads: [Load], part: Part, today: Day) -> Bool {
   every load in loads {
-    if load.pickup is not none and part.max_packs is some(most) {
-      load.quantity <= most * part.pack
+    if load.pickup is some(day) and part.max_packs is some(most) {
+      load.quantity <= room(part, most, day, today) * part.pack
     }
   }
 }
@@ -245,10 +246,10 @@ pub fn loads(demand: Schedule, supply: Supply, part: Part, today: Day) -> List<L
   claim have_no_slack(result, demand, supply, part, today)
   claim are_dated(result, demand, supply, today)
   claim every load in result { load.quantity > 0 and load.quantity % part.pack == 0 }
-  claim fit_their_trucks(result, part)
+  claim fit_their_trucks(result, part, today)
 
   // A limit that no pickup exceeds changes nothing.
-  claim if fit_their_trucks(unlimited_loads(demand, supply, part, today), part) {
+  claim if fit_their_trucks(unlimited_loads(demand, supply, part, today), part, today) {
     result == unlimited_loads(demand, supply, part, today)
   }
 
@@ -328,7 +329,7 @@ fn spread(
     and are_waiting(waiting, job)
     and meet(waiting, [], job)
   claim are_spread(result, job) and pieces(result) == pieces(old waiting)
-  claim if fit_their_trucks(old waiting, part) { result == old waiting }
+  claim if fit_their_trucks(old waiting, part, today) { result == old waiting }
 
   truckload: Quantity = max_packs * part.pack
   peaks = peak_needs(demand, supply, today)
@@ -339,7 +340,9 @@ fn spread(
     invariant are_waiting(waiting, job)
     invariant meet(waiting, placed, job)
     invariant are_placed(placed, earlier, job)
-    invariant if fit_their_trucks(old waiting, part) { waiting + placed.reversed() == old waiting }
+    invariant if fit_their_trucks(old waiting, part, today) {
+      waiting + placed.reversed() == old waiting
+    }
 
     if load.pickup is some(day) and load.quantity > truckload {
       earlier -= truckload

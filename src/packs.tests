@@ -1,6 +1,6 @@
 // Models the shipping plan a day and a pack at a time. It calls nothing of the program's.
 
-import ./history { History, today, total }
+import ./history { History, Line, today, total }
 import ./plans { last_day }
 
 pub type PackSize = Int where 1 <= it <= 6
@@ -71,11 +71,27 @@ fn Situation.supplier_total(self, orders: [Order]) -> Int {
   running
 }
 
+// How many more packs fit on a day's pickup, after those of the shipments that have left on it.
+pub fn Terms.room(self, sent: [Line], day: Int) -> Int? {
+  var room = Int(try @max_packs)
+  for line in sent {
+    if line.number is none or line.day != day { continue }
+    var unpacked = line.pieces
+    while unpacked > 0 and room > 0 {
+      unpacked -= @pack
+      room -= 1
+    }
+  }
+
+  room
+}
+
 // Each of `packs` is one pack, and they're in the order that they're needed. While any pickup is
 // too full, the first of its packs moves to the pickup before.
 fn Situation.move_excess(self, edit packs: List<Order>) {
-  most = @terms.max_packs else return
+  sent = @history.books().sent
   for day in reverse today..last_day + 1 {
+    most = @terms.room(sent, day) else return
     loaded = List
       .filled_by(packs.size, at => at)
       .filter(at => packs[at].ship_on == day and packs[at].freight == "normal")

@@ -61,7 +61,7 @@ pub fn plan(assessment: Assessment) -> List<Row> {
       == loads(assessment.demand.schedule, assessment.supply, assessment.part, assessment.today)
   }
 
-  claim fit_their_trucks(as_loads(result), assessment.part)
+  claim fit_their_trucks(as_loads(result), assessment.part, assessment.today)
   claim every row in result { row.freight is :normal or row.ship_on == assessment.today }
   claim every at, row in result {
     row.not_promised == unpromised(row, pieces(as_loads(result)[..at + 1]), assessment.supply)

@@ -114,7 +114,7 @@ proof fn spread_keep_the_rules(loads: [Load], job: Job) {
   claim have_no_slack(loads, job.demand, job.supply, job.part, job.today)
   claim are_dated(loads, job.demand, job.supply, job.today)
   claim every load in loads { load.quantity > 0 and load.quantity % job.part.pack == 0 }
-  claim fit_their_trucks(loads, job.part)
+  claim fit_their_trucks(loads, job.part, job.today)
 }
 
 // Loads that are enough in all leave no day short, if each comes on the first day that would be.
