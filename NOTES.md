@@ -2,9 +2,7 @@
 
 ## Open questions about the spec
 
-- What should happen to packs that fit on no pickup from today on? The ticket for `max_packs` doesn't say.
-  Dropping them or shipping them late would break rule 9, and overfilling a truck rule 12. So they go in the
-  `express` row. That row isn't a pickup, so it has no limit, and takes no room on today's truck.
+None.
 
 ## Rules that must always hold
 
@@ -23,7 +21,7 @@
 10. The plan never asks for a pack more, or a departure sooner, than that takes within `max_packs`.
     It counts goods in transit exactly once.
 11. Resetting either side's running total changes nothing in the plan but Supplier total.
-12. No pickup is given more than the part's `max_packs`.
+12. The plan never fills a pickup past the part's `max_packs`, counting what has left today.
 13. A part with no limit, or with one that no pickup exceeds, has the plan that it would have without the
     column.
 
@@ -89,6 +87,7 @@
   `since`, even in a release that has been replaced, or is from after the day of the report.
 - In `pickup_days`, a weekday may be repeated, and so may the spaces. A tab between names is a bad row.
 - Pickup days that are never worked aren't a bad row. All of that part's plan is then `express`.
+- The plan's own `express` row takes no room on today's pickup. A blank row neither takes room nor frees any.
 - The plan's Supplier total starts from the supplier's own total, with any disputed or overdue pieces.
   Only a reset's `amount` counts there, so one with just a `schedule_amount` restarts it from 0. An
   amount that's more than the total takes it below 0.

@@ -63,6 +63,9 @@ that leave then already, and so on back. Those that are needed first move, so th
 ones. With 5 packs to a truck, 12 that have to leave by Monday become 2 on Thursday, 5 on Friday and 5 on Monday.
 **Packs that fit on no pickup from today on go in the express row.** That isn't a pickup, so it has no limit.
 
+Each numbered shipment that's dated today takes room on today's pickup: its quantity, rounded up to whole packs.
+**That includes one that was sent by express,** since the files don't say how it went.
+
 ## The files
 
 The folder holds UTF-8 CSV files, as in [example/](example). Dates are like 2027-01-08, and every
@@ -147,8 +150,7 @@ Proved of the shipping plan, for any history, pack, `max_packs`, transit time, p
   order, one a day. Only the first row can be `express`, and it's dated today.
 - Each row is whole packs. No pack can be left out, and none can leave later: each later pickup is too late for
   it, or is full of packs that can't leave later either. For an express row, today's pickup counts as later.
-- No `normal` row has more than `max_packs`. **That counts only the plan's own rows, and not what has already
-  been shipped today,** so today's truck can still be given too much.
+- No `normal` row has more than `max_packs`, and today's has no more than today's shipments leave room for.
 - If the plan without the limit already fits its trucks, the limit changes no row's dates, Freight or Quantity.
 - Needed and Really needed are as described above. So is the arithmetic of Not promised, but it's only tested
   that it's given the right promises.

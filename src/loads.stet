@@ -5,7 +5,7 @@ part proofs/loads
 import ./calendar { Day }
 import ./forecast { Supply, due_by }
 import ./parts { Part }
-import ./pickups { room }
+import ./pickups { room, room_today }
 import ./schedule { Point, Quantity, Schedule }
 import ./sheets { Pack, PackCount }
 
@@ -176,10 +176,16 @@ spec fn none_can_wait(
   }
 }
 
-spec fn fills_next_pickup(load: Load, part: Part, from: Int) -> Bool {
+// Returns `from`, or the day after if that's today and its truck has already left full.
+spec fn with_room(from: Int, part: Part, today: Day) -> Int {
+  is_full = part.max_packs is some(most) and room(part, most, today, today) == 0
+  if from == today and is_full { today + 1 } else { from }
+}
+
+spec fn fills_next_pickup(load: Load, part: Part, from: Int, today: Day) -> Bool {
   part.max_packs is some(most)
-    and load.quantity == most * part.pack
     and load.pickup is some(leaves)
+    and load.quantity == room(part, most, leaves, today) * part.pack
     and every day: Day {
       if from <= day < leaves { not part.calendar.has_pickup(part.pickup_days, day) }
     }
@@ -196,16 +202,9 @@ pub spec fn have_no_slack(
   today: Day,
 ) -> Bool {
   every at in 0..loads.size {
-    (at + 1 < loads.size
-        and fills_next_pickup(loads[at + 1], part, next_chance(loads[..at + 1], today)))
-      or cannot_wait(
-        pieces(loads[..at + 1]),
-        next_chance(loads[..at + 1], today),
-        demand,
-        supply,
-        part,
-        today,
-      )
+    from = with_room(next_chance(loads[..at + 1], today), part, today)
+    (at + 1 < loads.size and fills_next_pickup(loads[at + 1], part, from, today))
+      or cannot_wait(pieces(loads[..at + 1]), from, demand, supply, part, today)
   }
 }
 
@@ -331,7 +330,7 @@ fn spread(
   claim are_spread(result, job) and pieces(result) == pieces(old waiting)
   claim if fit_their_trucks(old waiting, part, today) { result == old waiting }
 
-  truckload: Quantity = max_packs * part.pack
+  packs_today = room_today(part, max_packs, today)
   peaks = peak_needs(demand, supply, today)
   var placed = List<Load>(), earlier = waiting.sum(load => load.quantity)
   spec total = earlier
@@ -344,7 +343,10 @@ fn spread(
       waiting + placed.reversed() == old waiting
     }
 
-    if load.pickup is some(day) and load.quantity > truckload {
+    truckload = (if load.pickup == today { packs_today } else { max_packs }) * part.pack
+    if load.pickup == today and packs_today == 0 {
+      add_load(edit waiting, Load { ..load, pickup: none })
+    } else if load.pickup is some(day) and load.quantity > truckload {
       earlier -= truckload
       full = Load {
         pickup: day,
@@ -361,7 +363,9 @@ fn spread(
       // The packs that are needed first move, so they keep the load's dates. With no pickup left,
       // they go by express.
       pickup = part.calendar.last_pickup(part.pickup_days, today, day - 1)
-      add_load(edit waiting, Load { ..load, pickup, quantity: load.quantity - truckload })
+      moved = Load { ..load, pickup, quantity: load.quantity - truckload }
+      prove can_follow(waiting, moved, job)
+      add_load(edit waiting, moved)
     } else {
       earlier -= load.quantity
       placed.push(load)
@@ -374,6 +378,10 @@ fn spread(
 
 // Packs that leave together make one load.
 fn add_load(edit loads: List<Load>, load: Load) {
+  claim every job: Job {
+    if can_follow(old loads, load, job) { are_waiting(loads, job) }
+  }
+
   if loads.last() is some(last) and last.pickup == load.pickup {
     loads[loads.size - 1].quantity += load.quantity
   } else {

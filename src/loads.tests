@@ -74,6 +74,27 @@ test "packs that fit on no pickup join those that none is in time for" {
     == ["express: 17 for 2027-01-08"]
 }
 
+test "today's pickup has room for what today's numbered shipments leave, in whole packs" {
+  rows = requiring([("2027-01-12", 100)]).with_terms("10", max_packs: "5")
+  (shipments, expected): (Str, List<Text>) = each(
+    ("P,A,2027-01-08,1,\nP,B,2027-01-08,2,", ["express: 70", "2027-01-08: 30"]),
+    ("P,A,2027-01-08,70,", ["express: 30"]),
+    ("P,A,2027-01-07,20,", ["express: 30", "2027-01-08: 50"]),
+    ("P,,2027-01-08,20,", ["express: 50", "2027-01-08: 50"]),
+  )
+
+  expect loads_for(Rows { ..rows, shipments }) == expected.map(load => "{load} for 2027-01-12")
+}
+
+test "a blank row that takes off part of today's shipment frees no room" {
+  rows = Rows {
+    ..requiring([("2027-01-12", 100)]).with_terms("10", max_packs: "5"),
+    shipments: "P,A,2027-01-08,20,\nP,,2027-01-08,10,",
+  }
+
+  expect loads_for(rows) == ["express: 60 for 2027-01-08", "2027-01-08: 30 for 2027-01-12"]
+}
+
 test "packs move back only as far as the first pickup with room" {
   rows = requiring([("2027-01-14", 2), ("9999-12-31", 9)]).with_terms(max_packs: "5")
   expect loads_for(rows) == [

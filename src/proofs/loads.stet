@@ -20,12 +20,18 @@ spec fn is_right(load: Load, earlier: Int, job: Job) -> Bool {
     and is_dated(load, earlier, job)
 }
 
-spec fn fits(load: Load, part: Part) -> Bool {
-  if load.pickup is not none and part.max_packs is some(most) { load.quantity <= most * part.pack }
+spec fn fits(load: Load, job: Job) -> Bool {
+  if load.pickup is some(day) and job.part.max_packs is some(most) {
+    load.quantity <= room(job.part, most, day, job.today) * job.part.pack
+  }
 }
 
 spec fn day_after(pickup: Day?, today: Day) -> Int {
   if pickup is some(day) { day + 1 } else { today }
+}
+
+spec fn room_after(pickup: Day?, job: Job) -> Int {
+  with_room(day_after(pickup, job.today), job.part, job.today)
 }
 
 spec fn is_before(pickup: Day?, next: Load, job: Job) -> Bool {
@@ -33,7 +39,7 @@ spec fn is_before(pickup: Day?, next: Load, job: Job) -> Bool {
 }
 
 spec fn is_last_chance(pickup: Day?, asked: Int, job: Job) -> Bool {
-  cannot_wait(asked, day_after(pickup, job.today), job.demand, job.supply, job.part, job.today)
+  cannot_wait(asked, room_after(pickup, job), job.demand, job.supply, job.part, job.today)
 }
 
 // A load on this pickup comes before `next`, and can't pass it a pack.
@@ -41,7 +47,7 @@ spec fn leads_to(pickup: Day?, asked: Int, next: Load?, job: Job) -> Bool {
   later = next else return is_last_chance(pickup, asked, job)
   is_before(pickup, later, job)
     and (is_last_chance(pickup, asked, job)
-      or fills_next_pickup(later, job.part, day_after(pickup, job.today)))
+      or fills_next_pickup(later, job.part, room_after(pickup, job), job.today))
 }
 
 // These are still to be fitted on their trucks. Only the last can have had packs moved to it.
@@ -55,9 +61,19 @@ spec fn are_waiting(loads: [Load], job: Job) -> Bool {
     and are_waiting(rest, job)
 }
 
+// This load can wait behind these, or join the last of them.
+spec fn can_follow(loads: [Load], load: Load, job: Job) -> Bool {
+  are_waiting(loads, job)
+    and is_right(load, pieces(loads), job)
+    and if loads.last() is some(last) {
+      last.pickup == load.pickup
+        or is_before(last.pickup, load, job) and is_last_chance(last.pickup, pieces(loads), job)
+    }
+}
+
 spec fn is_placed(load: Load, earlier: Int, next: Load?, job: Job) -> Bool {
   is_right(load, earlier, job)
-    and fits(load, job.part)
+    and fits(load, job)
     and leads_to(load.pickup, earlier + load.quantity, next, job)
 }
 
@@ -91,7 +107,7 @@ proof fn unlimited_are_waiting(loads: [Load], count: Int, job: Job) {
 proof fn full_truck_is_right(full: Load, load: Load, earlier: Int, job: Job) {
   require is_right(load, earlier + full.quantity - load.quantity, job)
   require full.pickup == load.pickup and full.quantity < load.quantity
-  require job.part.max_packs is some(most) and full.quantity == most * job.part.pack
+  require full.quantity > 0 and full.quantity % job.part.pack == 0
   require is_dated(full, earlier, job)
   claim is_right(full, earlier, job)
 
