@@ -499,3 +499,44 @@ test "what has left today takes room in whole packs, and only today" with scenar
     P,2027-01-11,normal,50,255,2027-01-14,2027-01-14,50
     """)
 }
+
+fn expect_only_warning(rows: Rows, warning: Str) {
+  stdout = "Part,Warning\nP,\"{warning}\"\n"
+  expect_export(rows, "warnings", CommandResult { exit_code: 0, stdout })
+}
+
+test "a promise that closed days make too late is warned of" with scenarios {
+  rows = Rows {
+    parts: "P,2026-09-01,3,10",
+    shipments: "P,A,2026-12-01,100,",
+    receipts: "P,A,2026-12-04,100",
+    demand: "P,2027-01-08,2027-01-15,200,",
+    promises: "P,2027-01-04,2027-W02,200,",
+    calendar: "2027-01-08,no\n2027-01-11,no\n2027-01-12,no",
+  }
+
+  expect_only_warning(
+    rows,
+    "The forecast counts on 100 promised by 2027-01-15, but pickups can bring only 0 by then.",
+  )
+}
+
+test "the first promise that the trucks can't carry is warned of" with scenarios {
+  rows = Rows {
+    part_columns: "part,since,transit_days,no_change_days,pack,max_packs",
+    parts: "P,2026-09-01,3,10,10,1",
+    shipments: "P,A,2026-12-01,100,",
+    receipts: "P,A,2026-12-04,100",
+    demand: "P,2027-01-08,2027-01-22,1100,",
+    promises: """
+      P,2027-01-04,2027-W02,130,
+      P,2027-01-04,2027-W03,1100,
+      P,2027-01-04,2027-W04,1200,
+      """,
+  }
+
+  expect_only_warning(
+    rows,
+    "The forecast counts on 1000 promised by 2027-01-22, but pickups can bring only 80 by then.",
+  )
+}
