@@ -6,10 +6,13 @@ import time
 import ./export { Export }
 import ./helpers { Rows, on }
 import ./history { AnyDay, Delay, History, Line, PastDay, Pieces, today, total }
+import ./loads { loads }
 import ./packs { Order, PackSize, Situation, Terms, TruckSize, WeekdayNumber }
 import ./plans { Moved, NearDay, Plan, last_day }
 import ./rebase
+import ./schedule { Point, Schedule }
 import ./shipping
+import ./warnings { warnings }
 
 // What a reset takes off: the closing total, one stated amount, or one each for books and schedule.
 type Style = closing | stated(Pieces) | separate(Pieces, Pieces)
@@ -188,7 +191,32 @@ fn Story.promised_by(self, day: Int) -> Int? {
   none
 }
 
+// What's said of the promises that can't be kept, if there are any.
+fn Story.promise_warning(self) -> Text? {
+  shipped = total(@history.books().sent)
+  var by_pickups: Text? = none, by_transit: Text? = none
+  for day in today..=last_day {
+    if not [0, 1, 2, 3, 4, 5].any(week => @promise_day(week) == day) { continue }
+    unshipped = (@promised_by(day) else panic("it's a promise's day")) - shipped
+    opening = "The forecast counts on {unshipped} promised by {date(day)}"
+    if unshipped > 0 and day < today + @history.transit_days {
+      days = Int(@history.transit_days).with_noun("day", "days")
+      by_transit = "{opening}, which haven't been shipped and take {days} to arrive."
+    }
+
+    if by_pickups is none and @terms.can_bring(@history, day) is some(most) and most < unshipped {
+      by_pickups = "{opening}, but pickups can bring only {most} by then."
+    }
+  }
+
+  by_transit else by_pickups
+}
+
 // Comparing
+
+fn promise_warnings(found: Assessment) -> List<Text> {
+  warnings(found).filter(text => text.starts_with("The forecast counts on"))
+}
 
 fn story_day(day: Day) -> Int { day - date(0).day_number() }
 
@@ -255,6 +283,7 @@ fn expect_story_matches(story: Story, supplier_ends: [YearEnd], manufacturer_end
   expect_books_match(found, story.history)
   expect_rebased_match(found, story, lower)
   expect_plan_matches(found, story, write_side("supplier", [], supplier_ends).amounts)
+  expect promise_warnings(found) == [story.promise_warning()].filter_map(text => text)
   expect found.shortage == story.runs_short(lower)
   expect found.real_shortage == story.runs_short(higher)
   expect story.standing().changes == found.demand.changes.map(change => Moved {
@@ -370,7 +399,35 @@ test "the plan leaves room for what has left today, as the model says" (seed: u6
   for _ in 0..5 { expect_story_matches(crowded_story(edit rng), [], []) }
 }
 
-test "a limit changes no other table, and the plan only if a pickup exceeds it" (
+// Whether the plan would need express freight, if just the unshipped promises were required.
+fn promises_need_express(found: Assessment) -> Bool {
+  Assessment { part, supply, .. } = found
+  unshipped = Schedule {
+    points: supply.open_promises.points.map(point => Point {
+      ..point,
+      total: supply.still_promised_by(point.day),
+    }),
+  }
+
+  nothing = Supply { ..supply, surely_arrived: 0, maybe_arrived: 0, in_transit: [] }
+  loads(unshipped, nothing, part, found.today).any(load => load.pickup is none)
+}
+
+test "there's a warning just when keeping the promises would take express freight" (seed: u64) {
+  var rng = random.new(seed)
+  for _ in 0..10 {
+    var story = crowded_story(edit rng)
+    story.history.holidays = List.filled_by(rng.below(12), _ => coming_day(edit rng))
+    story.terms.pickup_days = List.filled_by(rng.below(4), _ => WeekdayNumber(rng.below(7)))
+    if rng.below(3) == 0 { story.terms.max_packs = none }
+
+    found = story.written().assessment()
+    expect promise_warnings(found).size == if promises_need_express(found) { 1 } else { 0 }
+    expect promise_warnings(found) == [story.promise_warning()].filter_map(text => text)
+  }
+}
+
+test "a limit changes only a plan that exceeds it, and the warning about promises" (
   story: Story,
   most: TruckSize,
 ) {
@@ -382,9 +439,16 @@ test "a limit changes no other table, and the plan only if a pickup exceeds it" 
     row.freight is :normal and row.quantity > room * terms.pack
   })
 
+  (with_limit, without) =
+    (story.with_limit(most).promise_warning(), story.with_limit(none).promise_warning())
   for choice in Export.all {
     is_changed = export.as_csv(choice, limited) != export.as_csv(choice, unlimited)
-    expect is_changed == (choice is :plan and is_exceeded)
+    expect is_changed == match choice {
+      :plan => is_exceeded
+      :warnings => with_limit != without
+      :summary => (with_limit is none) != (without is none)
+      else => false
+    }
   }
 }
 

@@ -49,10 +49,13 @@ fn Situation.first_short_day(self, arrived: Int, orders: [Order]) -> Int? {
   none
 }
 
+fn Terms.has_pickup(self, history: History, day: Int) -> Bool {
+  history.works_on(day) and (@pickup_days.is_empty() or @pickup_days.any(each => each == day % 7))
+}
+
 fn Situation.last_pickup(self, is_soon_enough: fn(Int) -> Bool) -> (Int, Text) {
   for day in reverse today..last_day + 1 {
-    is_pickup = @terms.pickup_days.is_empty() or @terms.pickup_days.any(each => each == day % 7)
-    if is_pickup and @history.works_on(day) and is_soon_enough(day) { return (day, "normal") }
+    if @terms.has_pickup(@history, day) and is_soon_enough(day) { return (day, "normal") }
   }
 
   (today, "express")
@@ -84,6 +87,19 @@ pub fn Terms.room(self, sent: [Line], day: Int) -> Int? {
   }
 
   room
+}
+
+// How many pieces the pickups from today on can bring by `due`. With none, it's any number.
+pub fn Terms.can_bring(self, history: History, due: Int) -> Int? {
+  sent = history.books().sent
+  var pieces = 0
+  for day in today..=due {
+    if @has_pickup(history, day) and history.next_working_day(day + history.transit_days) <= due {
+      pieces += @pack * try @room(sent, day)
+    }
+  }
+
+  pieces
 }
 
 // Each of `packs` is one pack, and they're in the order that they're needed. While any pickup is
