@@ -24,6 +24,7 @@ None.
 12. The plan never fills a pickup past the part's `max_packs`, counting what has left today.
 13. A part with no limit, or with one that no pickup exceeds, has the plan that it would have without the
     column.
+14. If the forecast counts on promises that the pickups can't keep, I'm warned.
 
 ## Other rules
 
@@ -64,7 +65,9 @@ None.
 - A week runs from Monday to Sunday, whichever days are worked. A Sunday names the week that it ends.
 - A promise is for arrival, so no transit time is added to it. Only the supplier's latest release
   counts. A promise that was missed comes with the next one, or never if there's none.
-- A promise keeps its date even if it's unshipped and can no longer arrive in time, with a warning.
+- A promise keeps its date even if it's unshipped and can no longer arrive in time, with one warning. That
+  names the last such promise that's less than `transit_days` off. With none, it names the first by which
+  more is unshipped than the pickups from today on can bring, by the plan's pickup days, due dates and room.
 - A reset takes the same amount off a side's schedule as off its deliveries, so a backlog carries over,
   unless it has a `schedule_amount`. With no amount, it restarts even a total that's below 0.
 - For the higher count, whatever it includes is taken as shipped, so no promise brings it again.

@@ -107,7 +107,8 @@ receipt, or a surplus may be a truck that's still in transit. But there are limi
   the correction of a double booking.
 - A truck that was booked under another truck's number stays in dispute, until you correct the number on
   its receipt. But if that other truck was lost, and was the same size, the receipt passes for it.
-- A part can be `covered` by a promise that can no longer arrive in time, with only a warning.
+- A part can be `covered` by a promise that can no longer arrive in time, with only a warning. The reason may
+  be the transit time, closed days, pickup days or `max_packs`.
 - Changes from a part's first release are exact only if it has a row on its day of issue.
 
 ## What's proved and what's tested

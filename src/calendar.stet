@@ -119,6 +119,25 @@ pub fn Calendar.last_pickup(self, pickup_days: Weekdays, from: Day, through: Day
   none
 }
 
+// A promise may be thousands of years off, so this counts whole weeks, and then the exceptions.
+pub fn Calendar.count_pickups(self, pickup_days: Weekdays, from: Day, through: Day) -> Int {
+  var count = 0
+  for first in from..min(from + 7, through + 1) {
+    weekday = days_since_monday(first)
+    if pickup_days.chosen[weekday] and @weekdays[weekday] { count += (through - first) / 7 + 1 }
+  }
+
+  for day, is_worked in @exceptions {
+    if day < from or day > through { continue }
+    weekday = days_since_monday(day)
+    if pickup_days.chosen[weekday] and is_worked != @weekdays[weekday] {
+      count += if is_worked { 1 } else { -1 }
+    }
+  }
+
+  count
+}
+
 // Returns the day on which a promise for this week is assumed to arrive, which is its last working
 // day. A week with no working day delivers on the first one after it.
 pub fn Calendar.arrival(self, week: Week) -> Day {

@@ -40,3 +40,26 @@ test "a promise for a shutdown week arrives after it, and not before" {
   for day in on("2027-01-11")..=on("2027-01-18") { calendar.exceptions[day] = false }
   expect calendar.arrival(second_week) == on("2027-01-19")
 }
+
+type NearDay = Int where -20 <= it <= 20
+
+test "counting pickups by the week gives what trying each day does" (
+  weekdays: [Bool; 7],
+  exceptions: List<(NearDay, Bool)>,
+  pickup_days: Weekdays,
+  from: NearDay,
+  through: NearDay,
+) {
+  if not weekdays.has(true) { return }
+  calendar = Calendar {
+    weekdays,
+    exceptions: Map.of(exceptions, ((day, works)) => (Int(day), works)),
+  }
+
+  var count = 0
+  for day in from..through + 1 {
+    if calendar.has_pickup(pickup_days, day) { count += 1 }
+  }
+
+  expect calendar.count_pickups(pickup_days, from, through) == count
+}

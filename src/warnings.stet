@@ -2,12 +2,13 @@
 
 import ./assess { Assessment }
 import ./calendar { Day, show_day }
+import ./pickups { first_unkept_promise }
 
 pub fn warnings(assessment: Assessment) -> List<Text> {
   var found = List<Text>()
   if missing_reset(assessment) is some(text) { found.push(text) }
   if missed_promise(assessment) is some(text) { found.push(text) }
-  if tight_promise(assessment) is some(text) { found.push(text) }
+  if (tight_promise(assessment) else unkept_promise(assessment)) is some(text) { found.push(text) }
   if promises_end(assessment) is some(text) { found.push(text) }
 
   Assessment { part, supply, today, .. } = assessment
@@ -45,6 +46,11 @@ fn tight_promise(assessment: Assessment) -> Text? {
   missing = supply.still_promised_by(last.day)
   if missing == 0 { return none }
   "The forecast counts on {missing} promised by {show_day(last.day)}, which haven't been shipped and take {Int(part.transit_days).with_noun("day", "days")} to arrive."
+}
+
+fn unkept_promise(assessment: Assessment) -> Text? {
+  first = try first_unkept_promise(assessment.part, assessment.supply, assessment.today)
+  "The forecast counts on {first.promised} promised by {show_day(first.day)}, but pickups can bring only {first.carried} by then."
 }
 
 fn promises_end(assessment: Assessment) -> Text? {

@@ -33,6 +33,21 @@ test "a promise that can't arrive in time is named" {
   expect warnings_for(Rows { ..rows, parts: "P,2026-01-01,0,7" }).is_empty()
 }
 
+test "a promise may be any distance off, and a truck any size" {
+  largest = "{Int.max_value()}"
+  rows = Rows { promises: "P,2027-01-04,9999-W52,{largest}," }
+  expect warnings_for(rows.with_terms(largest, max_packs: largest)).is_empty()
+
+  (terms, carried) = each(
+    (rows.with_terms(pickup_days: "sunday"), 0),
+    (rows.with_terms("2", "friday", "3"), 6 * 416_010),  // The Fridays through 9999-12-24.
+  )
+
+  expect warnings_for(terms) == [
+    "The forecast counts on {largest} promised by 9999-12-31, but pickups can bring only {carried} by then.",
+  ]
+}
+
 test "a shortage that's beyond the promises says so" {
   rows = Rows { demand: "P,2027-01-04,2027-01-18,100," }
   expect warnings_for(rows) == ["The supplier has issued no promises."]
