@@ -540,3 +540,21 @@ test "the first promise that the trucks can't carry is warned of" with scenarios
     "The forecast counts on 1000 promised by 2027-01-22, but pickups can bring only 80 by then.",
   )
 }
+
+test "a release that runs past a year end needs that reset's amount afterward too" with scenarios {
+  rows = Rows {
+    parts: "P,2026-09-01,3,10",
+    shipments: "P,A,2026-12-01,950,\nP,B,2027-01-04,1050,",
+    receipts: "P,A,2026-12-04,950\nP,B,2027-01-07,100",
+    demand: "P,2026-12-21,2026-12-30,1000,\nP,2026-12-21,2027-01-15,100,2027-01-01",
+    resets: "manufacturer,2026-12-31,P,,",
+  }
+
+  message = "demand.csv, line 3: the reset on 2026-12-31 needs an amount in resets.csv"
+  expect_export(rows, "summary", refused(message))
+  expect_summary(
+    Rows { ..rows, resets: "manufacturer,2026-12-31,P,,1000" },
+    1,
+    "P,short,2027-01-15,50,2027-01-15,0,0,0,1,B",
+  )
+}
