@@ -1,3 +1,4 @@
+import random
 import ./helpers { Rows, on, totals }
 
 fn part(rows: Rows) -> Part { load(rows.sheets(), on("2027-01-08"))[0] }
@@ -179,5 +180,48 @@ test "max_packs is a whole number from 1 that fits in 64 bits" {
 
   for cell in ["0", "-1", "1.5", "1e3", "none", `"1,000"`, "9223372036854775808"] {
     expect refusal(Rows {}.with_terms(max_packs: cell)).starts_with("parts 2: max_packs: must be")
+  }
+}
+
+// The totals of one side's only release, or none if it's refused. The book has a blank row on each
+// day from 2026-12-25, with these totals.
+fn release_totals(side: Side, book: [Int], row: Str, resets: Str) -> List<Quantity>? {
+  var rows = Rows { resets }
+  for at, total in book {
+    line = "P,,{show_day(on("2026-12-25") + at)},{total}"
+    match side {
+      :manufacturer => rows.receipts.add("{line}\n")
+      :supplier => rows.shipments.add("{line},\n")
+    }
+  }
+
+  if side is :manufacturer { rows.demand = row } else { rows.promises = row }
+  loaded = part(rows) catch e {
+    expect e.message.ends_with("needs an amount in resets.csv")
+    return none
+  }
+
+  schedule = if side is :manufacturer { loaded.releases[0].schedule } else { loaded.promises }
+  schedule.points.map(point => point.total)
+}
+
+test "a release's totals never depend on what's delivered after it was issued" (
+  side: Side,
+  seed: u64,
+) {
+  var rng = random.new(seed)
+  first = on("2026-12-25")
+  for _ in 0..20 {
+    var resets = ""
+    for day in first..first + 18 {
+      amounts = ["P,,", ",,", "P,7,", "P,,8", "P,7,8"][rng.below(5)]
+      if rng.below(5) == 0 { resets.add("{side.name},{show_day(day)},{amounts}\n") }
+    }
+
+    issued = rng.below(15)
+    row = "P,{show_day(first + issued)},2027-01-15,100,{show_day(first + rng.below(19))}"
+    book = List.filled_by(15, _ => rng.below(50))
+    other_book = List.filled_by(15, at => if at <= issued { book[at] } else { rng.below(50) })
+    expect release_totals(side, book, row, resets) == release_totals(side, other_book, row, resets)
   }
 }
