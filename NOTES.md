@@ -2,7 +2,10 @@
 
 ## Open questions about the spec
 
-None.
+- Does a reset for every part need an amount if it's from before a part's `since`? By the ticket's words it
+  does, for a row that was issued before it and is counted on `since`. But that's just how README.md says to
+  enter an old release, the reset took nothing off that part, and an amount for it would be refused as before
+  the agreed date. So once such a reset has passed, the row is accepted.
 
 ## Rules that must always hold
 
@@ -25,6 +28,7 @@ None.
 13. A part with no limit, or with one that no pickup exceeds, has the plan that it would have without the
     column.
 14. If the forecast counts on promises that the pickups can't keep, I'm warned.
+15. A release's totals never depend on what's delivered after it was issued.
 
 ## Other rules
 
@@ -88,6 +92,8 @@ None.
 - A reset with a negative `amount` or `schedule_amount` is a bad row.
 - So is a row of demand or promises whose `counted_on`, or with none its `issued`, is before the part's
   `since`, even in a release that has been replaced, or is from after the day of the report.
+- So is a row of demand or promises whose side has a reset with neither amount, on or after its `issued` and
+  before its `counted_on`. That includes replaced releases, but not those from after the day of the report.
 - In `pickup_days`, a weekday may be repeated, and so may the spaces. A tab between names is a bad row.
 - Pickup days that are never worked aren't a bad row. All of that part's plan is then `express`.
 - The plan's own `express` row takes no room on today's pickup. A blank row neither takes room nor frees any.

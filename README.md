@@ -94,6 +94,9 @@ The folder holds UTF-8 CSV files, as in [example/](example). Dates are like 2027
   negative.
 - A release's totals are in the count that was in use when it was issued, even past a year end. For a
   row that isn't, put a date from the year that it counts in under `counted_on`.
+- If that's a later year, the reset between needs an `amount` or a `schedule_amount`, even once it has passed or
+  the release has been replaced. **`schedule_amount` is what the release assumed** that the reset would take off.
+  Say it requires 1,000 by the year end, and 100 more in the new count. That's 1,000, even if only 950 had come.
 - A row that's counted on a day before `since`, or with no `counted_on` was issued before it, is refused.
   Give its total as counted from `since`, and put that date under `counted_on`.
 

@@ -88,9 +88,14 @@ fn write_side(side: Str, lines: [Line], year_ends: [YearEnd]) -> Written {
   written
 }
 
-// The last two cells of a schedule's row: its total in that side's count, and `counted_on`.
+// The last two cells of a schedule's row: its total in that side's count, and `counted_on`. A
+// release that's used can't count from after a reset with no amount that it was issued before.
 fn Written.cells(self, pieces: Int, issued: Int, counted_on: NearDay?) -> Text {
-  day = min(counted_on.map(stated => Int(stated)) else issued, @taken.size - 1)
+  var day = min(counted_on.map(stated => Int(stated)) else issued, @taken.size - 1)
+  for reset_day, amount in @amounts {
+    if amount is none and issued <= min(reset_day, today) { day = min(day, reset_day) }
+  }
+
   "{pieces - @taken[day]},{if counted_on is none { "" } else { "{date(day)}" }}"
 }
 

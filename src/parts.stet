@@ -235,10 +235,11 @@ fn build_part(edit rows: PartRows, calendar: Frozen<Calendar>, today: Day) -> Pa
     shipments.push(Shipment { booking, due })
   }
 
-  weekly = supplier.releases(today).last()?.schedule.points else []
+  since = terms.since.day_number()
+  weekly = supplier.releases(since, today).last()?.schedule.points else []
   Part {
     name: terms.part,
-    since: terms.since.day_number(),
+    since,
     transit_days: terms.transit_days,
     no_change_days: terms.no_change_days,
     pack: terms.pack else 1,
@@ -250,7 +251,7 @@ fn build_part(edit rows: PartRows, calendar: Frozen<Calendar>, today: Day) -> Pa
     reset_from_shipped: supplier.count().delivered(0, today),
     reset_from_received: manufacturer.count().delivered(0, today),
     coming_resets: supplier.resets_from(today),
-    releases: manufacturer.releases(today),
+    releases: manufacturer.releases(since, today),
     promises: Schedule {
       points: weekly.map(week => Point {
         ..week,
@@ -335,17 +336,20 @@ fn SideRows.bookings(self) -> List<Booking> {
   bookings
 }
 
-fn SideRows.releases(self, today: Day) -> List<Release> {
+fn SideRows.releases(self, since: Day, today: Day) -> List<Release> {
   count = @count()
   var releases = List<Release>()
   for rows in @schedule.chunks_by(row => row.issued) {
-    releases.push(Release { issued: rows[0].issued, schedule: @converted(rows, count, today) })
+    releases.push(Release {
+      issued: rows[0].issued,
+      schedule: @converted(rows, count, since, today),
+    })
   }
 
   releases
 }
 
-fn SideRows.converted(self, rows: [ScheduleRow], count: Count, today: Day) -> Schedule {
+fn SideRows.converted(self, rows: [ScheduleRow], count: Count, since: Day, today: Day) -> Schedule {
   // Each row gets back all that had been reset before the day that it's counted on.
   claim if succeeds {
     result.points.size == rows.size and every i, row in rows {
@@ -357,7 +361,7 @@ fn SideRows.converted(self, rows: [ScheduleRow], count: Count, today: Day) -> Sc
 
   var points = List<Point>()
   for row in rows {
-    @check_count_is_known(row, today)
+    @check_count_is_known(row, since, today)
     point = Point { day: row.day, total: count.scheduled(row.total, row.counted_on) }
     check_follows(point, points.last(), row.source)
     points.push(point)
@@ -366,11 +370,18 @@ fn SideRows.converted(self, rows: [ScheduleRow], count: Count, today: Day) -> Sc
   Schedule { points }
 }
 
-// Until a year has ended, the books can't say what its reset will take off.
-fn SideRows.check_count_is_known(self, row: ScheduleRow, today: Day) {
+// A release from before a year end had to assume what the reset would take off, and the books can't
+// say what it assumed.
+fn SideRows.check_count_is_known(self, row: ScheduleRow, since: Day, today: Day) {
   for day, reset in @resets {
-    if today <= day < row.counted_on and reset.amount is none and reset.schedule_amount is none {
+    if day >= row.counted_on or (reset.amount else reset.schedule_amount) is not none { continue }
+    if day >= today {
       fail row.source.problem("the coming reset on {show_day(day)} needs an amount in resets.csv")
+    }
+
+    // A reset for every part may be older than this part's count, and then it took nothing off.
+    if day >= max(row.issued, since) {
+      fail row.source.problem("the reset on {show_day(day)} needs an amount in resets.csv")
     }
   }
 }

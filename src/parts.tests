@@ -41,6 +41,31 @@ test "a release may restart at a coming year end, if the amount is known" {
     == "promises 3: the coming reset on 2027-01-31 needs an amount in resets.csv"
 }
 
+test "a past reset needs an amount from the day of a row's issue, up to the day it's counted on" {
+  side = each(Side.all)
+  (day, is_between) =
+    each(("2026-12-20", false), ("2026-12-21", true), ("2026-12-31", true), ("2027-01-01", false))
+
+  amounts = each(",,", "P,,", "P,0,", "P,,0")
+  replaced = "P,2026-12-21,2027-01-15,100,2027-01-01\nP,2027-01-04,2027-01-15,100,"
+  rows = Rows { resets: "{side.name},{day},{amounts}" }
+  message = "2: the reset on {day} needs an amount in resets.csv"
+  is_bad = is_between and amounts.ends_with(",,")
+  expect refusal(Rows { ..rows, demand: replaced })
+    == if is_bad and side is :manufacturer { "demand {message}" } else { "accepted" }
+  expect refusal(Rows { ..rows, promises: replaced })
+    == if is_bad and side is :supplier { "promises {message}" } else { "accepted" }
+}
+
+test "a release from after the day of the report needs no reset's amount" {
+  rows = Rows {
+    demand: "P,2027-01-09,2027-02-15,5,2027-02-01",
+    resets: "manufacturer,2027-01-31,,,",
+  }
+
+  expect refusal(rows) == "accepted"
+}
+
 test "a reset on the day of the report hasn't happened yet" {
   rows = Rows {
     shipments: "P,A,2027-01-04,5,",
