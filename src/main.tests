@@ -558,3 +558,25 @@ test "a release that runs past a year end needs that reset's amount afterward to
     "P,short,2027-01-15,50,2027-01-15,0,0,0,1,B",
   )
 }
+
+// B's 100 are entered on 2027-01-07, and the supplier's next row takes them off.
+fn taken_off_at_once(demand: Str) -> Rows {
+  Rows {
+    parts: "P,2026-09-01,3,10",
+    shipments: "P,A,2026-12-01,100,\nP,B,2027-01-07,200,\nP,,2027-01-07,100,",
+    receipts: "P,A,2026-12-04,100",
+    demand,
+  }
+}
+
+test "a canceled truck isn't coming, and takes nothing off what has arrived" with scenarios {
+  rows = taken_off_at_once("P,2027-01-08,2027-01-08,100,\nP,2027-01-08,2027-01-21,200,")
+  expect_summary(rows, 1, "P,short,2027-01-21,100,2027-01-21,0,0,0,2,A")
+  expect_plan(rows, 1, "P,2027-01-18,normal,100,200,2027-01-21,2027-01-21,100")
+}
+
+test "a return that both sides booked cancels no truck" with scenarios {
+  var rows = taken_off_at_once("P,2027-01-08,2027-01-11,100,")
+  rows.receipts.add("\nP,,2027-01-06,0")
+  expect_summary(rows, 0, "P,covered,,,,100,0,0,0,A")
+}
