@@ -5,7 +5,7 @@ import random
 import time
 import ./export { Export }
 import ./helpers { Rows, on }
-import ./history { AnyDay, Delay, History, Line, PastDay, Pieces, today, total }
+import ./history { AnyDay, Delay, History, Line, PastDay, Pieces, Truck, today, total }
 import ./loads { loads }
 import ./packs { Order, PackSize, Situation, Terms, TruckSize, WeekdayNumber }
 import ./plans { Moved, NearDay, Plan, last_day }
@@ -112,7 +112,7 @@ fn Written.release(self, plan: Plan) -> Text {
 }
 
 fn Story.written(self, supplier_ends: [YearEnd] = [], manufacturer_ends: [YearEnd] = []) -> Rows {
-  books = @history.books()
+  books = @history.entries()
   supplier = write_side("supplier", books.sent, supplier_ends)
   manufacturer = write_side("manufacturer", books.received, manufacturer_ends)
   var rows = Rows {
@@ -240,6 +240,10 @@ fn expect_books_match(found: Assessment, past: History) {
   })
 
   expect listed.sorted() == modeled.sorted()
+  canceled = past.entries().canceled().filter(line => line.due >= today)
+  expect warnings(found).last_items(canceled.size)
+    == canceled.map(line => "Shipment {name(line.number)} is taken as canceled.")
+  expect warnings(found).count(text => text.ends_with("canceled.")) == canceled.size
   expect found.in_transit() == total(books.moving())
   expect found.disputed() == books.differences().sum(each => each.gap) - total(books.moving())
 
@@ -301,7 +305,7 @@ fn expect_story_matches(story: Story, supplier_ends: [YearEnd], manufacturer_end
 }
 
 fn assess_books(past: History) -> Assessment {
-  books = past.books()
+  books = past.entries()
   Rows {
     shipments: write_side("supplier", books.sent, []).book,
     receipts: write_side("manufacturer", books.received, []).book,
@@ -322,6 +326,19 @@ test "the program agrees with the model, whatever the resets" (
   manufacturer_ends: List<YearEnd>,
 ) {
   expect_story_matches(story, supplier_ends, manufacturer_ends)
+}
+
+test "cancellations are told from returns and late write-offs as the model says" (seed: u64) {
+  var rng = random.new(seed)
+  for _ in 0..20 {
+    var past = history.busy(edit rng)
+    for edit truck in past.trucks {
+      if rng.below(2) == 0 { continue }
+      truck = Truck { ..truck, delay: 0, fate: :lost, corrected_after: Delay(rng.below(4) / 3) }
+    }
+
+    expect_books_match(assess_books(past), past)
+  }
 }
 
 fn year_ends(edit rng: random.Rng) -> List<YearEnd> {
@@ -474,6 +491,38 @@ test "resets change nothing in any exported table, but for the plan's Supplier t
     } else {
       expect export.as_csv(choice, reset) == export.as_csv(choice, plain)
     }
+  }
+}
+
+test "a truck that's entered and taken off again changes nothing but a warning" (seed: u64) {
+  var rng = random.new(seed)
+  for _ in 0..5 {
+    var story = crowded_story(edit rng)
+
+    // A receipt with a wrong number could have the new truck's.
+    for edit truck in story.history.trucks {
+      if truck.fate is :misnumbered(_) { truck.fate = :unnumbered }
+    }
+
+    // No other row has this many pieces, so it can't be a return.
+    left = PastDay(today - rng.below(8))
+    truck = Truck { left, pieces: 9, delay: 0, fate: :lost, corrected_after: 0 }
+    story.history.trucks.insert(0, truck)
+    rows = story.written()
+    lines = rows.shipments.lines()
+    at = lines.find_where(line => line.starts_with("P,S0,")) else panic("it was entered")
+
+    canceled = [rows.assessment()]
+    without = [Rows { ..rows, shipments: (lines[..at] + lines[at + 2..]).join("\n") }.assessment()]
+    for choice in Export.all {
+      if choice is :summary | :warnings { continue }
+      expect export.as_csv(choice, canceled) == export.as_csv(choice, without)
+    }
+
+    expect canceled[0].shortage == without[0].shortage
+    expect canceled[0].real_shortage == without[0].real_shortage
+    expect warnings(canceled[0]).filter(text => not text.ends_with("canceled."))
+      == warnings(without[0]).filter(text => not text.ends_with("canceled."))
   }
 }
 

@@ -120,7 +120,7 @@ fn settled_through(shipments: [Shipment], receipts: [Booking]) -> Int {
 }
 
 fn counts_of(past: History, first: [Shipment] = []) -> (Quantity, Quantity) {
-  books = past.books()
+  books = past.entries()
   counts(first + books.sent.map(shipment), books.received.map(booking), history.today)
 }
 
@@ -157,7 +157,7 @@ test "a truck in transit counts once, however and whenever it was booked" (seed:
   var rng = random.new(seed)
   for _ in 0..100 {
     past = History { trucks: similar_trucks(edit rng, [:intact, :intact, :lost]) }
-    books = past.books()
+    books = past.entries()
     var sent_lines = books.sent, received = books.received
 
     // These have come, but are still expected, so they mustn't add to what has arrived. Each is
@@ -183,7 +183,7 @@ test "a truck in transit counts once, however and whenever it was booked" (seed:
 test "booking a delivered truck again never settles anything" (seed: u64) {
   var rng = random.new(seed)
   for _ in 0..100 {
-    books = history.busy(edit rng).books()
+    books = history.busy(edit rng).entries()
     shipments = books.sent.map(shipment)
     receipts = books.received.map(booking)
     settled = settled_through(shipments, receipts)
@@ -202,7 +202,7 @@ test "with one truck's mistake, the truth lies between the two counts" (truck: T
   past = History { trucks: [truck] }
   (lower, higher) = counts_of(past)
   expect lower <= past.really_arrived()
-  if past.books().moving().is_empty() { expect past.really_arrived() <= higher }
+  if past.entries().moving().is_empty() { expect past.really_arrived() <= higher }
 }
 
 test "a mistake that has been put right leaves no dispute" (truck: Truck, after: history.Delay) {

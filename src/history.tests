@@ -181,7 +181,8 @@ fn Books.add_truck(edit self, number: Int, truck: Truck, usual_due: Int) {
   }
 }
 
-pub fn History.books(self) -> Books {
+// All that the two sides have written by today.
+pub fn History.entries(self) -> Books {
   var books = Books {}
   for number, truck in @trucks {
     books.add_truck(number, truck, @next_working_day(truck.left + @transit_days))
@@ -208,6 +209,32 @@ fn so_far(lines: [Line]) -> List<Line> {
 // The model
 
 pub fn total(lines: [Line]) -> Int { lines.sum(line => line.pieces) }
+
+fn Books.is_canceled(self, at: Int) -> Bool {
+  line = @sent.get(at) else return false
+  next = @sent.get(at + 1) else return false
+  line.number is not none
+    and @receipts_of(line).is_empty()
+    and next.number is none
+    and next.day == line.day
+    and next.pieces == -line.pieces
+    and not @received.any(each => each.number is none and each.pieces == next.pieces)
+}
+
+pub fn Books.canceled(self) -> List<Line> {
+  List.filled_by(@sent.size, at => at).filter(at => @is_canceled(at)).map(at => @sent[at])
+}
+
+// The books that count, which leave out both rows of each cancellation.
+pub fn History.books(self) -> Books {
+  entries = @entries()
+  var sent = List<Line>()
+  for at, line in entries.sent {
+    if not entries.is_canceled(at) and not entries.is_canceled(at - 1) { sent.push(line) }
+  }
+
+  Books { ..entries, sent }
+}
 
 fn Books.receipts_of(self, line: Line) -> List<Line> {
   @received.filter(each => each.number is not none and each.number == line.number)
