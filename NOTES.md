@@ -50,7 +50,10 @@
 - A receipt is matched by its number alone, even if it's dated before its shipment left.
 - After the other warnings comes one for each shipment that's listed as overdue. Then comes one for each
   shipment, agreed or not, that isn't past its due date and has any receipt dated before it left. Both
-  are in the supplier's order.
+  are in the supplier's order. Last, in that order too, comes one for each canceled shipment that isn't past
+  its due date.
+- Only rows up to the day of the report decide whether a shipment is canceled. Its number still can't be used
+  again.
 - A receipt that the supplier's books don't confirm isn't in the lower count. If it came after a shipment
   in transit had left, it may be that shipment, so up to the quantity in transit no correction confirms
   it, and it isn't in the higher count either.

@@ -87,6 +87,10 @@ The folder holds UTF-8 CSV files, as in [example/](example). Dates are like 2027
 - `max_packs` is the most packs of that part that one pickup takes, a whole number from 1. Blank means no
   limit. Parts don't share a truck.
 - A row with a blank `shipment` is a correction, a return or a balance brought forward.
+- A numbered shipment with no receipt is **canceled** if the supplier's next row for that part is blank, has the
+  same date, and takes off exactly its quantity. It isn't if any blank row of the manufacturer's for that part takes
+  off that quantity too. Both rows are left out of the differences, the counts and today's pickup, with a warning
+  through the shipment's due date.
 - A part's rows with the same `issued` date are one release. Keep the earlier releases in demand.csv,
   since changes are found by comparing each with the one before.
 - A reset with no `part` is for every part. With no `amount`, that side's shipments or receipts restart
@@ -110,6 +114,9 @@ receipt, or a surplus may be a truck that's still in transit. But there are limi
   the correction of a double booking.
 - A truck that was booked under another truck's number stays in dispute, until you correct the number on
   its receipt. But if that other truck was lost, and was the same size, the receipt passes for it.
+- A later or partial cancellation isn't recognized, so that truck is still in transit until it's due. And a return
+  that only the supplier booked can pass for a cancellation, which counts the returned goods as still here, and
+  the truck as not coming. So can the write-off of another truck of that size.
 - A part can be `covered` by a promise that can no longer arrive in time, with only a warning. The reason may
   be the transit time, closed days, pickup days or `max_packs`.
 - Changes from a part's first release are exact only if it has a row on its day of issue.
@@ -118,7 +125,7 @@ receipt, or a surplus may be a truck that's still in transit. But there are limi
 
 The proofs start from a part's history, once it's been put together from the files. Putting it together is only
 tested, apart from the single steps below. That includes working out a shipment's due date, picking the
-supplier's latest release, leaving out rows from after the day of the report, and telling whether a date is a
+supplier's latest release, leaving out cancellations and rows from after the day of the report, and telling whether a date is a
 working day or a pickup day.
 
 Proved of the shortages, differences and changes, for any history:

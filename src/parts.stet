@@ -2,6 +2,7 @@
 
 import time
 import ./calendar { Calendar, Day, Week, Weekday, Weekdays, show_day }
+import ./cancellations
 import ./demand { Release }
 import ./reconcile { Booking, Shipment }
 import ./resets { Count, Reset }
@@ -21,7 +22,8 @@ pub data Part {
   pickup_days: Weekdays,
   max_packs: PackCount?,  // The most that one pickup takes. With none, there's no limit.
   calendar: Frozen<Calendar>,
-  shipments: List<Shipment>,
+  shipments: List<Shipment>,  // Both rows of each cancellation are left out.
+  canceled: List<Shipment>,
   receipts: List<Booking>,
   reset_from_shipped: Quantity,  // What the resets so far have taken off each side's own total.
   reset_from_received: Quantity,
@@ -237,6 +239,8 @@ fn build_part(edit rows: PartRows, calendar: Frozen<Calendar>, today: Day) -> Pa
 
   since = terms.since.day_number()
   weekly = supplier.releases(since, today).last()?.schedule.points else []
+  receipts = manufacturer.bookings()
+  canceled = cancellations.take_out(edit shipments, receipts)
   Part {
     name: terms.part,
     since,
@@ -247,7 +251,8 @@ fn build_part(edit rows: PartRows, calendar: Frozen<Calendar>, today: Day) -> Pa
     max_packs: terms.max_packs,
     calendar,
     shipments,
-    receipts: manufacturer.bookings(),
+    canceled,
+    receipts,
     reset_from_shipped: supplier.count().delivered(0, today),
     reset_from_received: manufacturer.count().delivered(0, today),
     coming_resets: supplier.resets_from(today),

@@ -22,7 +22,7 @@ pub fn warnings(assessment: Assessment) -> List<Text> {
     found.push("Left out {part.later_rows.with_noun("row", "rows")} from after {show_day(today)}.")
   }
 
-  found + overdue_shipments(assessment) + early_receipts(assessment)
+  found + overdue_shipments(assessment) + early_receipts(assessment) + cancellations(assessment)
 }
 
 // After a reset that nobody listed, a new schedule looks as if it had all been delivered already.
@@ -94,4 +94,12 @@ fn early_receipts(assessment: Assessment) -> List<Text> {
   left_on.map(
     (number, left) => "Shipment {number} has a receipt from before it left on {show_day(left)}."
   )
+}
+
+// The blank row may have been a return, and then the shipment is still on the road.
+fn cancellations(assessment: Assessment) -> List<Text> {
+  assessment.part.canceled.filter(shipment => shipment.due >= assessment.today).map(shipment => {
+    number = shipment.booking.number else panic("a canceled shipment has a number")
+    "Shipment {number} is taken as canceled."
+  })
 }

@@ -110,3 +110,21 @@ test "a receipt isn't early on the day of leaving, for a truck that's past due, 
 
   expect warnings_for(Rows { shipments, receipts }).is_empty()
 }
+
+test "each cancellation is named last, in the supplier's order, through its due date" {
+  shipments = """
+    P,Z,2027-01-04,10,2027-01-08
+    P,,2027-01-04,0,
+    P,Y,2027-01-04,10,
+    P,,2027-01-04,0,
+    P,A,2027-01-04,10,
+    P,B,2027-01-08,20,
+    P,,2027-01-08,10,
+    """
+
+  expect warnings_for(Rows { shipments }) == [
+    "Shipment A was due on 2027-01-07 and has no receipt. It may be late or lost.",
+    "Shipment Z is taken as canceled.",
+    "Shipment B is taken as canceled.",
+  ]
+}
