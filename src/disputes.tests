@@ -107,6 +107,11 @@ test "an earlier write-off, or a return that both sides booked, doesn't spoil a 
   expect counts([sent("B", 5, 100), sent(none, each(9, 11), -30)], with_return) == (70, 70)
 }
 
+test "a blank row undoes only the surplus that had been booked by its day" {
+  receipts = [booked("A", 4, 120), booked(none, 5, -120), booked("A", 8, 100)]
+  expect counts([sent("A", 1, 100)], receipts) == (0, 100)
+}
+
 // The rest compare the counts with what really happened, and know nothing of the rules above.
 
 fn booking(line: Line) -> Booking {

@@ -1,6 +1,7 @@
 // These tests run the real main on a simulated machine.
 import server/scenarios { CommandResult, main_host, read_file, run_command, write_file }
 import ./helpers { Rows }
+import ./shipping
 
 const example: [(Str, [u8])] = embed "../example/"
 const example_report: [u8] = embed "../test/example.out"
@@ -579,4 +580,17 @@ test "a return that both sides booked cancels no truck" with scenarios {
   var rows = taken_off_at_once("P,2027-01-08,2027-01-11,100,")
   rows.receipts.add("\nP,,2027-01-06,0")
   expect_summary(rows, 0, "P,covered,,,,100,0,0,0,A")
+}
+
+test "a correction doesn't become a return when its truck is booked again" with scenarios {
+  later = each("P,B,2026-12-22,300\nP,,2026-12-23,200", "P,B,2026-12-22,200")
+  rows = Rows {
+    parts: "P,2026-09-01,3,10",
+    shipments: "P,A,2026-12-01,100,\nP,B,2026-12-14,200,",
+    receipts: "P,A,2026-12-04,100\nP,B,2026-12-17,200\nP,B,2026-12-18,300\nP,,2026-12-21,200\n{later}",
+    demand: "P,2027-01-08,2027-01-15,200,",
+  }
+
+  expect_summary(rows, 0, "P,covered,,,,0,0,0,0,A")
+  expect shipping.plan(rows.assessment()).is_empty()
 }
