@@ -216,3 +216,25 @@ test "a mistake that has been put right leaves no dispute" (truck: Truck, after:
   past = History { trucks: [Truck { ..truck, left: 0, fate, corrected_after: after }] }
   expect counts_of(past) == (past.really_arrived(), past.really_arrived())
 }
+
+test "a surplus that's taken off leaves no dispute, however often that happens" (seed: u64) {
+  var rng = random.new(seed)
+  for _ in 0..100 {
+    sizes = List.filled_by(1 + rng.below(3), _ => 1 + rng.below(4))
+    shipments = List.filled_by(sizes.size, at => sent("S{at}", 0, sizes[at]))
+    var receipts = shipments.map(each => each.booking), surplus = 0
+    for day in 1..=rng.below(12) {
+      extra = rng.below(4)
+      if rng.below(3) > 0 {
+        receipts.push(booked("S{rng.below(sizes.size)}", day, extra))
+        surplus += extra
+      } else {
+        receipts.push(booked(none, day, -min(extra, surplus)))
+        surplus -= min(extra, surplus)
+      }
+    }
+
+    // Only what hasn't been taken off yet is in dispute.
+    expect counts(shipments, receipts) == (sizes.sum(), sizes.sum() + surplus)
+  }
+}

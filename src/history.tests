@@ -18,6 +18,7 @@ pub type Fate =
   | miscounted(Pieces, corrects: Side)
   | lost
   | booked_twice(Delay)
+  | booked_thrice(after: Delay, Pieces)  // The third receipt follows the second's correction.
   | split(first: Pieces, rest_after: Delay)
   | misnumbered(offset: Offset)  // It's booked as another truck, or as one that doesn't exist.
   | unnumbered
@@ -69,6 +70,7 @@ pub fn busy(edit rng: random.Rng) -> History {
       :miscounted(count, :manufacturer),
       :lost,
       :booked_twice(delay(edit rng)),
+      :booked_thrice(delay(edit rng), count),
       :split(count, delay(edit rng)),
       :misnumbered(Offset(rng.below(5) - 2)),
       :unnumbered,
@@ -171,6 +173,13 @@ fn Books.add_truck(edit self, number: Int, truck: Truck, usual_due: Int) {
       receipt,
       Line { ..receipt, day: day + later },
       Line { day: corrected + later, pieces: -pieces },
+    ])
+    :booked_thrice(later, again) => @received.extend([
+      receipt,
+      receipt,
+      Line { day: corrected, pieces: -pieces },
+      Line { number, day: corrected + later, pieces: again },
+      Line { day: corrected + later, pieces: -again },
     ])
     :split(first, later) => @received.extend([
       Line { ..receipt, pieces: min(first, pieces) },
@@ -360,6 +369,17 @@ fn Books.suspect(self, difference: Difference) -> Int {
   if could_be { (-difference.gap).clamp(0, total(moving)) } else { 0 }
 }
 
+// The day on which a shipment's receipts first came to more than `excess` over what was shipped.
+fn Books.day_of_excess(self, number: Int?, excess: Int) -> Int {
+  line = @sent.first_where(each => each.number == number) else panic("it was shipped")
+  for day in 0..=today {
+    so_far = @receipts_of(line).filter(each => each.day <= day)
+    if total(so_far) > line.pieces + excess { return day }
+  }
+
+  panic("it has that much excess")
+}
+
 // One piece that only one side's books have. A blank row of the other's can confirm an open one.
 type Mark = open | barred | taken_off
 data Piece { side: Side, mark: Mark, day: Int, is_blank: Bool }
@@ -388,7 +408,11 @@ fn Books.pieces(self) -> List<Piece> {
       pieces.push(Piece {
         side,
         mark: if piece < suspect { :barred } else { mark },
-        day,
+        day: if each.reason == "received more than once" {
+          @day_of_excess(each.number, piece)
+        } else {
+          day
+        },
         is_blank: each.number is none,
       })
     }
