@@ -6,6 +6,10 @@
   does, for a row that was issued before it and is counted on `since`. But that's just how README.md says to
   enter an old release, the reset took nothing off that part, and an amount for it would be refused as before
   the agreed date. So once such a reset has passed, the row is accepted.
+- Should a surplus that was booked before a truck in transit left be cleared of being that truck? It isn't if
+  its shipment has any receipt since then, even one that adds nothing, as the rules on trucks in transit go by
+  the last receipt. So a double booking that was taken off can leave a part `disputed`, with a warning, until
+  that truck has come. That errs toward a shortage, and the ticket on corrections doesn't name those rules.
 
 ## Rules that must always hold
 
@@ -65,7 +69,8 @@
   receipt with an unknown number. It never confirms a shipment that has no receipt, or the excess of one
   that was received more than once. What both sides add in blank rows counts once.
 - What both sides take off in blank rows is one return, and comes off the lower count once. What only
-  one takes off first undoes what it alone had counted by that day, and the rest is a return.
+  one takes off first undoes what it alone had counted by that day, and the rest is a return. A shipment's
+  surplus is counted from the day of each receipt that adds to it.
 - Returns can take a total below 0. Only a shipment or a promise brings those pieces back.
 - A delivery covers the demand of the day on which it arrives. A backlog is a shortage today.
 - Stock and safety stock aren't read. The manufacturer's required totals are taken to allow for them.

@@ -3,7 +3,7 @@
 // it can be.
 
 import ./calendar { Day }
-import ./reconcile { Delivery }
+import ./reconcile { Delivery, Excess }
 import ./schedule { Quantity }
 
 type Pieces = Quantity where it >= 0
@@ -91,8 +91,8 @@ table Kind              | turn: Int {
 data Entry { kind: Kind, day: Day, pieces: Pieces, confirmable: Pieces = 0 }
   where confirmable <= pieces
 
-// A shipment with no receipt is never confirmable, and nor is a receipt that was booked again, or
-// one that may be goods in transit.
+// A shipment with no receipt is never confirmable, and nor is a receipt that may be goods in
+// transit.
 fn Entry.new(line: Delivery, transit: Transit, last_overcount: Day) -> Entry {
   day = line.day
   pieces = line.gap().abs()
@@ -107,8 +107,12 @@ fn Entry.new(line: Delivery, transit: Transit, last_overcount: Day) -> Entry {
       }
     }
 
-    confirmable = if line.receipt_count > 1 { 0 } else { unsuspected }
-    return Entry { kind: :surplus, day: line.last_received else day, pieces, confirmable }
+    return Entry {
+      kind: :surplus,
+      day: line.last_received else day,
+      pieces,
+      confirmable: unsuspected,
+    }
   }
 
   if line.due is none {
@@ -144,6 +148,17 @@ fn entries_by_date(differences: [Delivery], transit: Transit, today: Day) -> Lis
     }
 
     if line.status(today) is :in_transit { continue }
+
+    // Each extra receipt counts from its own day, so a blank row between two can undo the first.
+    // None of them is confirmable.
+    if line.status(today) is :booked_again {
+      for Excess { day, quantity } in line.excesses {
+        entries.push(Entry { kind: :surplus, day, pieces: quantity })
+      }
+
+      continue
+    }
+
     entry = Entry(line, transit, last_overcount)
     if line.status(today) is :counted_over { last_overcount = max(last_overcount, entry.day) }
     entries.push(entry)

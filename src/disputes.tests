@@ -112,6 +112,11 @@ test "a blank row undoes only the surplus that had been booked by its day" {
   expect counts([sent("A", 1, 100)], receipts) == (0, 100)
 }
 
+test "an earlier correction doesn't clear a later double booking that may be in transit" {
+  receipts = [booked("A", 4, 100), booked("A", 5, 100), booked(none, 6, -100), booked("A", 19, 100)]
+  expect counts([sent("A", 1, 100), sent("B", 18, 100)], receipts) == (100, 100)
+}
+
 // The rest compare the counts with what really happened, and know nothing of the rules above.
 
 fn booking(line: Line) -> Booking {

@@ -20,6 +20,9 @@ pub table Status          | label: Str {
   manufacturer_correction | "manufacturer's correction"
 }
 
+// What one receipt added beyond all that was shipped.
+pub data Excess { day: Day, quantity: Quantity } where quantity > 0
+
 // A shipment with all of its receipts, or a line that only one side has.
 pub data Delivery {
   number: Text?,
@@ -29,8 +32,9 @@ pub data Delivery {
   received: Quantity = 0,
   receipt_count: Int = 0,
   last_received: Day? = none,
-  last_receipt: Int = -1,  // Where its last receipt is in the manufacturer's book.
-  place: Int,              // Where it belongs among the supplier's lines.
+  excesses: List<Excess> = [],  // A shipment's surplus, as it was booked.
+  last_receipt: Int = -1,       // Where its last receipt is in the manufacturer's book.
+  place: Int,                   // Where it belongs among the supplier's lines.
 }
 
 pub fn Delivery.gap(self) -> Quantity { @shipped - @received }
@@ -214,6 +218,10 @@ pub fn reconcile(shipments: [Shipment], receipts: [Booking], today: Day) -> Reco
     if settled == 0 or i > deliveries[settled - 1].place { deliveries[settled..].has(paired[i]) }
   }
 
+  prove unaccounted_for(deliveries[settled..], today) >= unaccounted_for(paired, today) by {
+    prove unaccounted_for(deliveries, today) == unaccounted_for(paired, today)
+  }
+
   total = deliveries[..settled].sum(delivery => delivery.shipped)
   Reconciliation {
     shipped: shipments.sum(shipment => shipment.booking.quantity),
@@ -310,6 +318,11 @@ fn pair_up(shipments: [Shipment], receipts: [Booking]) -> List<Delivery> {
       deliveries[place].receipt_count += 1
       deliveries[place].last_received = receipt.day
       deliveries[place].last_receipt = at
+      excess = min(-deliveries[place].gap(), receipt.quantity)
+      if excess > 0 {
+        deliveries[place].excesses.push(Excess { day: receipt.day, quantity: excess })
+      }
+
       latest = max(latest, place)
     } else {
       deliveries.push(Delivery {
