@@ -82,3 +82,35 @@ echo "spreading a load over 300000 pickups took $(( $(date +%s) - start )) s"
 [ "$code" = 1 ]
 [ "$(grep -c ',normal,1,' out)" = 300000 ]
 grep -q '^P,2026-12-28,express,999999700000,' out
+
+# 2,000 parts promise more by the last week of 9999 than the pickups until then can carry.
+generate 0 0
+echo 'part,since,transit_days,no_change_days,pickup_days,max_packs' > in/parts.csv
+awk 'BEGIN {
+  for (p = 0; p < 2000; p++) {
+    print "P" p ",2026-01-01,3,14,friday,1" >> "in/parts.csv"
+    print "P" p ",2026-12-28,9999-W52,1000000000000" >> "in/promises.csv"
+  }
+}'
+start=$(date +%s)
+"$PROGRAM" in --as-of 2027-01-08 --csv warnings > out
+echo "2000 distant promises took $(( $(date +%s) - start )) s"
+[ "$(grep -c 'can bring only 416010 by then' out)" = 2000 ]
+
+# One part has 100,000 canceled trucks, and a delivered one that's booked again and corrected as often.
+generate 0 0
+echo 'P,2026-01-01,3,14' >> in/parts.csv
+echo 'P,A,2026-12-01,10' >> in/shipments.csv
+echo 'P,A,2026-12-04,10' >> in/receipts.csv
+echo 'P,2026-12-28,2026-12-28,10' >> in/demand.csv
+awk 'BEGIN {
+  for (n = 0; n < 100000; n++) {
+    print "P,S" n ",2026-12-28,17\nP,,2026-12-28,10" >> "in/shipments.csv"
+    day = sprintf("2026-12-%02d", 5 + n * 20 / 100000)
+    print "P,A," day ",20\nP,," day ",10" >> "in/receipts.csv"
+  }
+}'
+start=$(date +%s)
+"$PROGRAM" in --as-of 2026-12-28 --csv summary > out
+echo "100000 cancellations and corrections took $(( $(date +%s) - start )) s"
+grep -qx 'P,covered,,,,0,0,0,100000,' out
