@@ -123,10 +123,10 @@ receipt, or a surplus may be a truck that's still in transit. But there are limi
 
 ## What's proved and what's tested
 
-The proofs start from a part's history, once it's been put together from the files. Putting it together is only
-tested, apart from the single steps below. That includes working out a shipment's due date, picking the
-supplier's latest release, leaving out cancellations and rows from after the day of the report, and telling whether a date is a
-working day or a pickup day.
+The proofs start from a part's history, once it's been put together from the files. Putting it together is
+only tested, apart from the single steps below. That includes working out a shipment's due date, picking the
+supplier's latest release, leaving out cancellations and rows from after the day of the report, and telling
+whether a date is a working day or a pickup day.
 
 Proved of the shortages, differences and changes, for any history:
 
@@ -160,7 +160,8 @@ Proved of the shipping plan, for any history, pack, `max_packs`, transit time, p
 - Each `normal` row leaves on a working pickup day, from today on, and is due by its Needed date. They're in
   order, one a day. Only the first row can be `express`, and it's dated today.
 - Each row is whole packs. No pack can be left out, and none can leave later: each later pickup is too late for
-  it, or is full of packs that can't leave later either. For an express row, today's pickup counts as later.
+  it, or is full of packs that have left or can't leave later either. For an express row, today's pickup counts
+  as later.
 - No `normal` row has more than `max_packs`, and today's has no more than today's shipments leave room for.
 - If the plan without the limit already fits its trucks, the limit changes no row's dates, Freight or Quantity.
 - Needed and Really needed are as described above. So is the arithmetic of Not promised, but it's only tested
@@ -189,12 +190,14 @@ Also only tested:
   corrections and receipts that may be goods in transit are decided.
 - The reason for each difference, and the dates and amounts that blank rows and unknown receipts are listed with.
 - The plan's Supplier total, and that resets change nothing else in the plan.
-- The status, the exit code, the warnings, the rest of the rebased table, and printing the report.
+- That there's a warning just when the pickups can't keep the promises.
+- That a release's totals don't depend on later deliveries, and which shipments are canceled.
+- The status, the exit code, the other warnings, the rest of the rebased table, and printing the report.
 
-Generated histories are compared with a day-by-day model. They have miscounts, losses, corrections,
-returns, double bookings, split receipts, wrong numbers, many releases, `counted_on`, resets, packs,
-pickup days and full trucks. The lower count is also compared with what really arrived in them. 2,000 parts with
-250 shipments each take about 2 seconds and 350 MB, and a plan of 300,000 rows about a second.
+Generated histories are compared with a day-by-day model. They have miscounts, losses, corrections, returns,
+cancellations, double bookings, split receipts, wrong numbers, many releases, `counted_on`, resets, packs,
+pickup days and full trucks. The lower count is also compared with what really arrived in them. 2,000 parts
+with 250 shipments each take about 2 seconds and 350 MB, and a plan of 300,000 rows about a second.
 
 Checked as it runs: no schedule falls, the books and releases are in order, no release that's used is
 from after the day of the report, the packs that stay on an overfull pickup are needed, and no

@@ -1,5 +1,8 @@
 # Reviews
 
+Each review describes the program as it was then. The three bugs below have since been fixed, as have the
+first review's cases 1 and 3, and the second's case 3.
+
 ## 2027-01-08, after `max_packs` (f55b483)
 
 ### What was tried
