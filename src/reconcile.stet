@@ -218,6 +218,13 @@ pub fn reconcile(shipments: [Shipment], receipts: [Booking], today: Day) -> Reco
     if settled == 0 or i > deliveries[settled - 1].place { deliveries[settled..].has(paired[i]) }
   }
 
+  // What's settled cancels out, so the rest has the whole gap.
+  prove deliveries[settled..].sum(each => each.shipped - each.received)
+      == paired.sum(each => each.shipped - each.received) by {
+    prove deliveries.sum(each => each.shipped - each.received)
+      == paired.sum(each => each.shipped - each.received)
+  }
+
   prove unaccounted_for(deliveries[settled..], today) >= unaccounted_for(paired, today) by {
     prove unaccounted_for(deliveries, today) == unaccounted_for(paired, today)
   }

@@ -110,8 +110,6 @@ proof fn full_truck_is_right(full: Load, load: Load, earlier: Int, job: Job) {
   require full.quantity > 0 and full.quantity % job.part.pack == 0
   require is_dated(full, earlier, job)
   claim is_right(full, earlier, job)
-
-  prove full.needed >= load.needed
 }
 
 proof fn placed_are_spread(placed: [Load], loads: [Load], count: Int, job: Job) {
