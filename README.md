@@ -104,7 +104,7 @@ The folder holds UTF-8 CSV files, as in [example/](example). Dates are like 2027
 - A row that's counted on a day before `since`, or with no `counted_on` was issued before it, is refused.
   Give its total as counted from `since`, and put that date under `counted_on`.
 
-## What it can't tell you
+## Limits
 
 Matching totals don't count as an agreement while a double booking may stand in for a truck with no
 receipt, or a surplus may be a truck that's still in transit. But there are limits:
