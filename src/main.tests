@@ -88,12 +88,16 @@ test "--csv prints one table for every part" with scenarios {
   })
 }
 
-// Runs the command on one part's rows, and exports a table.
-fn expect_export(rows: Rows, choice: Str, expected: CommandResult) {
+// Runs the command on a folder that has just these rows.
+fn expect_run(rows: Rows, options: Str, expected: CommandResult) {
   scenarios.run(main, autostart: false, () => {
     for sheet, text in rows.sheets().texts { write_file("in/{sheet.file_name()}", text) }
-    expect run_command("in --as-of 2027-01-08 --csv {choice}") == expected
+    expect run_command("in --as-of 2027-01-08 {options}") == expected
   })
+}
+
+fn expect_export(rows: Rows, choice: Str, expected: CommandResult) {
+  expect_run(rows, "--csv {choice}", expected)
 }
 
 fn expect_summary(rows: Rows, exit_code: u8, line: Str) {
@@ -593,4 +597,198 @@ test "a correction doesn't become a return when its truck is booked again" with 
 
   expect_summary(rows, 0, "P,covered,,,,0,0,0,0,A")
   expect shipping.plan(rows.assessment()).is_empty()
+}
+
+test "each difference is exported with its reason, in the supplier's order" with scenarios {
+  rows = Rows {
+    parts: "P,2026-09-01,3,10",
+    shipments: """
+      P,A,2026-12-01,100,
+      P,B,2026-12-07,200,
+      P,C,2026-12-08,300,
+      P,D,2026-12-09,400,
+      P,E,2026-12-10,500,
+      P,,2026-12-16,495,
+      P,F,2027-01-07,595,
+      """,
+    receipts: """
+      P,A,2026-12-04,100
+      P,B,2026-12-10,190
+      P,C,2026-12-11,295
+      P,D,2026-12-14,395
+      P,D,2026-12-15,495
+      P,X,2026-12-16,502
+      P,,2026-12-17,499
+      """,
+  }
+
+  expect_export(rows, "differences", CommandResult {
+    exit_code: 0,
+    stdout: """
+      Part,Shipment,Date,Shipped,Received,Gap,Reason,Due
+      P,B,2026-12-07,100,90,10,counted short,
+      "P","C","2026-12-08","100","105","-5","counted over",""
+      "P","D","2026-12-09","100","200","-100","received more than once",""
+      "P","X","2026-12-16","0","7","-7","not in supplier's books",""
+      "P","","2026-12-17","0","-3","3","manufacturer's correction",""
+      P,E,2026-12-10,100,0,100,overdue,2026-12-14
+      "P","","2026-12-16","-5","0","-5","supplier's correction",""
+      P,F,2027-01-07,100,0,100,in transit,2027-01-11
+
+      """,
+  })
+}
+
+test "changes are exported to the end of the period, and count from the agreement" with scenarios {
+  rows = Rows {
+    parts: "P,2026-09-01,3,10",
+    shipments: "P,A,2026-12-01,100,",
+    receipts: "P,A,2026-12-04,100",
+    demand: """
+      P,2027-01-04,2027-01-04,100,
+      P,2027-01-04,2027-01-14,200,
+      P,2027-01-04,2027-01-18,300,
+      P,2027-01-04,2027-01-19,400,
+      P,2027-01-08,2027-01-08,100,
+      P,2027-01-08,2027-01-12,200,
+      P,2027-01-08,2027-01-18,330,
+      P,2027-01-08,2027-01-19,500,
+      """,
+  }
+
+  expect_export(rows, "changes", CommandResult {
+    exit_code: 1,
+    stdout: """
+      Part,Issued,Date,Change,Total was,Total is
+      "P","2027-01-08","2027-01-12","+100","0","100"
+      "P","2027-01-08","2027-01-14","-100","100","100"
+      "P","2027-01-08","2027-01-18","+30","200","230"
+
+      """,
+  })
+}
+
+test "both schedules count from the last agreement, whatever each side has reset" with scenarios {
+  rows = Rows {
+    parts: "P,2026-09-01,3,10",
+    shipments: "P,A,2026-09-21,1000,\nP,B,2026-12-14,200,\nP,C,2027-01-07,300,",
+    receipts: "P,A,2026-09-24,1000\nP,B,2026-12-17,1200",
+    demand: """
+      P,2027-01-08,2027-01-12,80,
+      P,2027-01-08,2027-01-14,250,
+      P,2027-01-08,2027-01-21,400,
+      """,
+    promises: "P,2027-01-04,2027-W02,450,\nP,2027-01-04,2027-W03,550,",
+    resets: "supplier,2026-09-30,P,,\nmanufacturer,2026-12-31,P,,",
+    calendar: "2027-01-15,no",
+  }
+
+  expect_export(rows, "schedules", CommandResult {
+    exit_code: 1,
+    stdout: """
+      Part,Date,Required,Promised,Expected,Balance
+      P,2027-01-08,,,0,
+      P,2027-01-11,,,100,
+      P,2027-01-12,80,,100,20
+      P,2027-01-14,250,250,250,0
+      "P","2027-01-21","400","250","250","-150"
+      "P","2027-01-22","400","350","350","-50"
+
+      """,
+  })
+}
+
+test "--part can be repeated, and the soonest shortage still comes first" with scenarios {
+  rows = Rows {
+    parts: ["SPARE", "LATER", "OTHER", "SOONER"].map(part => "{part},2026-09-01,3,10\n").join(""),
+    demand: """
+      LATER,2027-01-08,2027-01-13,7,
+      OTHER,2027-01-08,2027-01-11,9,
+      SOONER,2027-01-08,2027-01-12,5,
+      """,
+  }
+
+  expect_export(rows, "summary --part LATER --part SPARE --part SOONER", CommandResult {
+    exit_code: 1,
+    stdout: """
+      Part,Status,First short,By,Really short,In transit,Disputed,Changes,Warnings,Last agreed
+      SOONER,short,2027-01-12,5,2027-01-12,0,0,0,1,
+      LATER,short,2027-01-13,7,2027-01-13,0,0,0,1,
+      SPARE,no demand,,,,0,0,0,0,
+
+      """,
+  })
+}
+
+test "a reset for every part needs no amount if it's from before the agreed date" with scenarios {
+  rows = Rows {
+    parts: "P,2027-01-01,3,10",
+    demand: "P,2026-12-21,2027-01-15,100,2027-01-01",
+    resets: "manufacturer,2026-12-31,,,",
+  }
+
+  expect_summary(rows, 1, "P,short,2027-01-15,100,2027-01-15,0,0,0,1,")
+}
+
+test "an old surplus may be a truck in transit, once it gets any new receipt" with scenarios {
+  rows = Rows {
+    parts: "P,2026-09-01,3,10",
+    shipments: "P,A,2026-12-01,100,\nP,B,2026-12-14,200,\nP,C,2027-01-07,300,",
+    receipts: """
+      P,A,2026-12-04,100
+      P,B,2026-12-17,200
+      P,B,2026-12-18,300
+      P,,2026-12-21,200
+      P,B,2027-01-08,200
+      """,
+    demand: "P,2027-01-08,2027-01-15,300,",
+  }
+
+  expect_summary(rows, 1, "P,disputed,2027-01-15,100,,100,0,0,2,A")
+}
+
+test "a truck that's canceled today takes no room on today's pickup" with scenarios {
+  var rows = shipped_today(150, "P,2027-01-08,2027-01-11,150,")
+  rows.shipments.add("\nP,,2027-01-08,100,")
+  expect_plan(rows, 1, "P,2027-01-08,normal,50,150,2027-01-11,2027-01-11,50")
+}
+
+test "the report warns of a canceled truck, and leaves out the empty tables" with scenarios {
+  rows = Rows {
+    parts: "P,2026-09-01,3,10",
+    shipments: "P,A,2026-12-01,100,\nP,B,2027-01-07,150,\nP,,2027-01-07,100,",
+    receipts: "P,A,2026-12-04,100",
+    demand: "P,2027-01-08,2027-01-15,60,",
+    promises: "P,2027-01-04,2027-W02,180,",
+    resets: "manufacturer,2026-12-31,P,,",
+  }
+
+  expect_run(rows, "", CommandResult {
+    exit_code: 0,
+    stdout: """
+      As of 2027-01-08
+
+      Part  Status   First short  By  Really short  In transit  Disputed  Changes  Warnings  Last agreed
+      P     covered                                          0         0        0         1  A
+
+      == P ==
+      Covered to the end of the manufacturer's schedule, 2027-01-15.
+      Last agreed at shipment A of 2026-12-01, on a total of 100.
+      Warning: Shipment B is taken as canceled.
+
+      Totals                 Own count  Resets  Since 2026-09-01  Since last agreed
+      Supplier shipped             100       0               100                  0
+      Manufacturer received          0     100               100                  0
+
+      Schedules, counted from the last agreement:
+      Date        Required  Promised  Expected  Balance
+      2027-01-08                             0
+      2027-01-15        60        80        80       20
+
+      Shipping plan:
+      Ship on     Freight  Quantity  Supplier total  Needed      Really needed  Not promised
+      2027-01-12  normal         60             160  2027-01-15  2027-01-15                0
+
+      """,
+  })
 }
