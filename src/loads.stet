@@ -5,13 +5,13 @@ part proofs/loads
 import ./calendar { Day }
 import ./forecast { Supply, due_by }
 import ./parts { Part }
-import ./pickups { room, room_today }
+import ./pickups { Capacity, last_day_to_leave, packs_for, room }
 import ./schedule { Point, Quantity, Schedule }
-import ./sheets { Pack, PackCount }
+import ./sheets { PackCount }
 
 // The packs that leave together.
 pub data Load {
-  pickup: Day?,  // With none, no pickup is soon enough.
+  pickup: Day?,  // With none, it goes by express, as each pickup is either too late or full.
   quantity: Quantity,
   needed: Day,          // When its first pack is needed.
   really_needed: Day?,  // The same by the higher count, which may not need this load at all.
@@ -293,10 +293,9 @@ fn unlimited_loads(demand: Schedule, supply: Supply, part: Part, today: Day) -> 
 
     missing = peak.total - supply.surely_arrived - asked
     if missing <= 0 { continue }
-    quantity = in_whole_packs(missing, part.pack)
+    quantity = packs_for(missing, part.pack) * part.pack
 
-    // A shipment is due on a working day, so it has to be here by the last one.
-    leave_by = part.calendar.last_working_day(peak.day) - part.transit_days
+    leave_by = last_day_to_leave(part, peak.day)
     pickup = part.calendar.last_pickup(part.pickup_days, earliest, leave_by)
     if pickup is some(day) { earliest = day + 1 }
 
@@ -330,7 +329,7 @@ fn spread(
   claim are_spread(result, job) and pieces(result) == pieces(old waiting)
   claim if fit_their_trucks(old waiting, part, today) { result == old waiting }
 
-  packs_today = room_today(part, max_packs, today)
+  capacity = Capacity(part, max_packs, today)
   peaks = peak_needs(demand, supply, today)
   var placed = List<Load>(), earlier = waiting.sum(load => load.quantity)
   spec total = earlier
@@ -343,22 +342,22 @@ fn spread(
       waiting + placed.reversed() == old waiting
     }
 
-    truckload = (if load.pickup == today { packs_today } else { max_packs }) * part.pack
-    if load.pickup == today and packs_today == 0 {
-      add_load(edit waiting, Load { ..load, pickup: none })
-    } else if load.pickup is some(day) and load.quantity > truckload {
-      earlier -= truckload
-      full = Load {
-        pickup: day,
-        quantity: truckload,
-        needed: first_above(peaks, supply.surely_arrived + earlier)
-          else panic("every pack is needed"),
-        really_needed: first_above(peaks, supply.maybe_arrived + earlier),
-      }
+    if load.pickup is some(day) and load.quantity > capacity.on(day) * part.pack {
+      truckload = capacity.on(day) * part.pack
+      if truckload > 0 {
+        earlier -= truckload
+        full = Load {
+          pickup: day,
+          quantity: truckload,
+          needed: first_above(peaks, supply.surely_arrived + earlier)
+            else panic("every pack is needed"),
+          really_needed: first_above(peaks, supply.maybe_arrived + earlier),
+        }
 
-      proof full_truck_is_right(full, load, earlier, job)
-      prove is_placed(full, earlier, placed.last(), job)
-      placed.push(full)
+        proof full_truck_is_right(full, load, earlier, job)
+        prove is_placed(full, earlier, placed.last(), job)
+        placed.push(full)
+      }
 
       // The packs that are needed first move, so they keep the load's dates. With no pickup left,
       // they go by express.
@@ -387,10 +386,4 @@ fn add_load(edit loads: List<Load>, load: Load) {
   } else {
     loads.push(load)
   }
-}
-
-fn in_whole_packs(missing: Quantity, pack: Pack) -> Quantity {
-  claim missing <= result < missing + pack and result % pack == 0
-
-  missing + (-missing).floor_mod(pack)
 }

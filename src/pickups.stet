@@ -21,42 +21,62 @@ pub spec fn room(part: Part, most: PackCount, day: Int, today: Day) -> Int {
   if day == today { max(most - packs_sent(part, today), 0) } else { most }
 }
 
-pub fn room_today(part: Part, most: PackCount, today: Day) -> Quantity {
-  claim result == room(part, most, today, today)
+// How many more packs fit on each pickup from today on, for a part that has a limit.
+pub data Capacity { today: Day, packs_today: Quantity, packs_later: PackCount }
+
+pub fn Capacity.new(part: Part, most: PackCount, today: Day) -> Capacity {
+  claim every day: Day { result.on(day) == room(part, most, day, today) }
 
   sent = part.shipments.sum(each => {
     Booking { number, day, quantity } = each.booking
     if number is not none and day == today { packs_for(quantity, part.pack) } else { 0 }
   })
 
-  max(most - sent, 0)
+  Capacity { today, packs_today: max(most - sent, 0), packs_later: most }
 }
 
-fn packs_for(quantity: Quantity, pack: Pack) -> Quantity { (quantity + pack - 1) / pack }
+pub fn Capacity.on(self, pickup: Day) -> Quantity {
+  if pickup == @today { @packs_today } else { @packs_later }
+}
+
+// Adds up the part's pickups from today to `last_day`.
+fn Capacity.through(self, last_day: Day, part: Part) -> Quantity {
+  Part { calendar, pickup_days, .. } = part
+  later = i128(calendar.count_pickups(pickup_days, @today + 1, last_day)) * @packs_later
+  includes_today = @today <= last_day and calendar.has_pickup(pickup_days, @today)
+  if includes_today { @packs_today + later } else { later }
+}
+
+// Rounds up to whole packs.
+pub fn packs_for(quantity: Quantity, pack: Pack) -> Quantity {
+  claim if quantity > 0 { quantity <= result * pack < quantity + pack }
+
+  (quantity + pack - 1) / pack
+}
+
+// A shipment is due on a working day, so it has to be here by the last one up to `needed`.
+pub fn last_day_to_leave(part: Part, needed: Day) -> Day {
+  part.calendar.last_working_day(needed) - part.transit_days
+}
 
 // By `day`, the forecast counts on `promised` unshipped pieces, and only `carried` can come.
 pub data UnkeptPromise { day: Day, promised: Quantity, carried: Quantity }
 
 pub fn first_unkept_promise(part: Part, supply: Supply, today: Day) -> UnkeptPromise? {
-  taken_today = match part.max_packs {
-    some(most) if part.calendar.has_pickup(part.pickup_days, today) =>
-      most - room_today(part, most, today)
-    else => 0
-  }
-
+  limit = part.max_packs.map(most => Capacity(part, most, today))
   for Point { day, .. } in supply.open_promises.points {
     promised = supply.still_promised_by(day)
     if promised == 0 { continue }
 
-    // A promise is dated on a working day, so whatever is here by then is also due by then.
-    count = part.calendar.count_pickups(part.pickup_days, today, day - part.transit_days)
-    if count == 0 { return UnkeptPromise { day, promised, carried: 0 } }
-
-    // With no limit, one pickup keeps this promise and all the later ones.
-    most = try part.max_packs
+    leave_by = last_day_to_leave(part, day)
+    capacity = limit else {
+      // With no limit, one pickup keeps this promise and all the later ones.
+      if part.calendar.count_pickups(part.pickup_days, today, leave_by) > 0 { return none }
+      return UnkeptPromise { day, promised, carried: 0 }
+    }
 
     // This compares packs, since the pieces that the trucks could hold may not fit in a Quantity.
-    packs = i128(count) * most - taken_today
+    packs = capacity.through(leave_by, part)
     if packs < packs_for(promised, part.pack) {
       return UnkeptPromise { day, promised, carried: packs * part.pack }
     }
