@@ -3,7 +3,7 @@
 // it can be.
 
 import ./calendar { Day }
-import ./reconcile { Delivery, Excess }
+import ./reconcile { Delivery, Receipt }
 import ./schedule { Quantity }
 
 type Pieces = Quantity where it >= 0
@@ -64,9 +64,9 @@ pub fn Transit.new(differences: [Delivery], today: Day) -> Transit {
 
 pub fn Transit.held_back(self, differences: [Delivery]) -> Pieces {
   claim result <= @quantity
-  claim if every line in differences { line.received <= line.shipped } { result == 0 }
+  claim if every line in differences { line.received() <= line.shipped } { result == 0 }
   claim every line in differences {
-    if line.is_suspect(@first_left) { result >= min(line.received - line.shipped, @quantity) }
+    if line.is_suspect(@first_left) { result >= min(line.received() - line.shipped, @quantity) }
   }
 
   min(differences.sum(line => @suspect(line)), @quantity)
@@ -91,40 +91,52 @@ table Kind              | turn: Int {
 data Entry { kind: Kind, day: Day, pieces: Pieces, confirmable: Pieces = 0 }
   where confirmable <= pieces
 
-// A shipment with no receipt is never confirmable, and nor is a receipt that may be goods in
-// transit.
-fn Entry.new(line: Delivery, transit: Transit, last_overcount: Day) -> Entry {
-  day = line.day
-  pieces = line.gap().abs()
-  unsuspected = pieces - transit.suspect(line)
-  if line.number is not none {
-    if line.gap() >= 0 {
-      return Entry {
-        kind: :missing,
-        day,
-        pieces,
-        confirmable: if line.receipt_count == 0 { 0 } else { pieces },
-      }
-    }
+// A shipment with no receipt is never confirmable.
+fn missing_entry(line: Delivery) -> Entry {
+  pieces = line.gap()
+  confirmable = if line.receipts.is_empty() { 0 } else { pieces }
+  Entry { kind: :missing, day: line.day, pieces, confirmable }
+}
 
-    return Entry {
-      kind: :surplus,
-      day: line.last_received else day,
+// Each receipt adds to a surplus from its own day, so a blank row between two can undo the first. A
+// double booking is never confirmable, and nor is a receipt that may be goods in transit.
+fn surplus_entries(line: Delivery, transit: Transit) -> List<Entry> {
+  claim every entry in result { entry.kind is :surplus }
+
+  var entries = List<Entry>(), counted = line.shipped
+  for Receipt { day, total, .. } in line.receipts {
+    if total <= counted { continue }
+    pieces = total - counted
+    confirmable = if line.receipts.size > 1 { 0 } else { pieces - transit.suspect(line) }
+    entries.push(Entry { kind: :surplus, day, pieces, confirmable })
+    counted = total
+  }
+
+  entries
+}
+
+fn blank_entry(line: Delivery, transit: Transit, last_overcount: Day) -> Entry {
+  (day, gap) = (line.day, line.gap())
+  pieces = gap.abs()
+  match line.origin {
+    :manufacturer if gap >= 0 => Entry { kind: :manufacturer_took_off, day, pieces }
+    :manufacturer => Entry {
+      kind: :manufacturer_added,
+      day,
       pieces,
-      confirmable: unsuspected,
+      confirmable: pieces - transit.suspect(line),
+    }
+    :supplier(_) if gap < 0 => Entry { kind: :supplier_took_off, day, pieces }
+
+    // The supplier may raise a shipment's count while it's on the road, so this waits for its
+    // receipt.
+    :supplier(_) => Entry {
+      kind: :supplier_added,
+      day: max(day, last_overcount),
+      pieces,
+      confirmable: pieces,
     }
   }
-
-  if line.due is none {
-    if line.gap() >= 0 { return Entry { kind: :manufacturer_took_off, day, pieces } }
-    return Entry { kind: :manufacturer_added, day, pieces, confirmable: unsuspected }
-  }
-
-  if line.gap() < 0 { return Entry { kind: :supplier_took_off, day, pieces } }
-
-  // The supplier may raise a shipment's count while it's on the road, so this waits for its
-  // receipt.
-  Entry { kind: :supplier_added, day: max(day, last_overcount), pieces, confirmable: pieces }
 }
 
 spec fn stand_for(entries: [Entry], lines: [Delivery], today: Day) -> Bool {
@@ -147,21 +159,17 @@ fn entries_by_date(differences: [Delivery], transit: Transit, today: Day) -> Lis
       recount_limit(entries, day) == recountable(differences[..at], day)
     }
 
-    if line.status(today) is :in_transit { continue }
+    status = line.status(today)
+    if status is :in_transit { continue }
+    if status is :counted_over { last_overcount = max(last_overcount, line.receipts[0].day) }
 
-    // Each extra receipt counts from its own day, so a blank row between two can undo the first.
-    // None of them is confirmable.
-    if line.status(today) is :booked_again {
-      for Excess { day, quantity } in line.excesses {
-        entries.push(Entry { kind: :surplus, day, pieces: quantity })
-      }
-
-      continue
+    if line.number is none {
+      entries.push(blank_entry(line, transit, last_overcount))
+    } else if line.gap() >= 0 {
+      entries.push(missing_entry(line))
+    } else {
+      entries.append(surplus_entries(line, transit))
     }
-
-    entry = Entry(line, transit, last_overcount)
-    if line.status(today) is :counted_over { last_overcount = max(last_overcount, entry.day) }
-    entries.push(entry)
   }
 
   entries.sort_by(entry => (entry.day, entry.kind.turn))
@@ -172,7 +180,7 @@ fn entries_by_date(differences: [Delivery], transit: Transit, today: Day) -> Lis
 // another's.
 pub spec fn missing(lines: [Delivery], today: Day) -> Int {
   lines.sum(line => if line.number is not none and line.status(today) != :in_transit {
-    max(line.shipped - line.received, 0)
+    max(line.shipped - line.received(), 0)
   } else {
     0
   })
@@ -180,24 +188,24 @@ pub spec fn missing(lines: [Delivery], today: Day) -> Int {
 
 // What a side's blank rows add to its total, and what they take off.
 pub spec fn supplier_added(lines: [Delivery]) -> Int {
-  lines.sum(line => if line.number is none and line.due is not none {
-    max(line.shipped - line.received, 0)
+  lines.sum(line => if line.number is none and line.origin is :supplier(_) {
+    max(line.shipped - line.received(), 0)
   } else {
     0
   })
 }
 
 pub spec fn supplier_took_off(lines: [Delivery]) -> Int {
-  lines.sum(line => if line.number is none and line.due is not none {
-    max(line.received - line.shipped, 0)
+  lines.sum(line => if line.number is none and line.origin is :supplier(_) {
+    max(line.received() - line.shipped, 0)
   } else {
     0
   })
 }
 
 pub spec fn manufacturer_took_off(lines: [Delivery]) -> Int {
-  lines.sum(line => if line.number is none and line.due is none {
-    max(line.shipped - line.received, 0)
+  lines.sum(line => if line.number is none and line.origin is :manufacturer {
+    max(line.shipped - line.received(), 0)
   } else {
     0
   })
@@ -207,13 +215,17 @@ pub spec fn manufacturer_took_off(lines: [Delivery]) -> Int {
 // partly received shipments that had left by then, and the rest need a later blank row.
 pub spec fn recountable(lines: [Delivery], day: Day) -> Int {
   lines.sum(line => if line.day <= day {
-    if line.number is not none and line.receipt_count != 0 {
-      max(line.shipped - line.received, 0)
+    if line.number is not none and not line.receipts.is_empty() {
+      max(line.shipped - line.received(), 0)
     } else {
       0
     }
   } else {
-    if line.number is none and line.due is none { max(line.received - line.shipped, 0) } else { 0 }
+    if line.number is none and line.origin is :manufacturer {
+      max(line.received() - line.shipped, 0)
+    } else {
+      0
+    }
   })
 }
 
@@ -226,7 +238,7 @@ pub spec fn still_missing(lines: [Delivery], today: Day, day: Day) -> Int {
 
 pub spec fn only_in_transit(lines: [Delivery], today: Day) -> Bool {
   every line in lines {
-    line.status(today) is :in_transit and line.received == 0 and line.shipped >= 0
+    line.status(today) is :in_transit and line.received() == 0 and line.shipped >= 0
   }
 }
 

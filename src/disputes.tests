@@ -126,7 +126,7 @@ fn booking(line: Line) -> Booking {
 fn shipment(line: Line) -> Shipment { Shipment { booking: booking(line), due: line.due } }
 
 fn settled_through(shipments: [Shipment], receipts: [Booking]) -> Int {
-  reconcile(shipments, receipts, history.today).agreement?.shipment.place else -1
+  reconcile(shipments, receipts, history.today).agreement?.shipment.place else 0
 }
 
 fn counts_of(past: History, first: [Shipment] = []) -> (Quantity, Quantity) {

@@ -70,7 +70,7 @@ pub fn Supply.new(books: Reconciliation, promises: Schedule, today: Day) -> Supp
     every truck in books.differences {
       if reconcile.could_be(line, truck, today) {
         result.surely_arrived
-            + min(line.received - line.shipped, reconcile.in_transit(books.differences, today))
+            + min(line.received() - line.shipped, reconcile.in_transit(books.differences, today))
           <= books.received
       }
     }
@@ -123,7 +123,7 @@ fn arrivals(differences: [Delivery], today: Day) -> List<Arrival> {
   var found = List<Arrival>()
   for line in differences {
     if line.status(today) is not :in_transit { continue }
-    due = line.due else panic("a shipment in transit has a due date")
+    due = line.due() else panic("a shipment in transit has a due date")
     found.push(Arrival { day: due, quantity: line.shipped })
   }
 

@@ -20,35 +20,47 @@ pub table Status          | label: Str {
   manufacturer_correction | "manufacturer's correction"
 }
 
-// What one receipt added beyond all that was shipped.
-pub data Excess { day: Day, quantity: Quantity } where quantity > 0
+// Whose book a line comes from.
+pub type Origin = supplier(due: Day) | manufacturer
+
+pub data Receipt {
+  day: Day,
+  total: Quantity,  // What its line had received, with this receipt and the earlier ones.
+  position: Size,   // Where it is in the manufacturer's book.
+}
 
 // A shipment with all of its receipts, or a line that only one side has.
 pub data Delivery {
+  origin: Origin,
   number: Text?,
   day: Day,
-  due: Day? = none,  // Only the supplier's lines have one.
   shipped: Quantity = 0,
-  received: Quantity = 0,
-  receipt_count: Int = 0,
-  last_received: Day? = none,
-  excesses: List<Excess> = [],  // A shipment's surplus, as it was booked.
-  last_receipt: Int = -1,       // Where its last receipt is in the manufacturer's book.
-  place: Int,                   // Where it belongs among the supplier's lines.
+  receipts: List<Receipt> = [],  // In the order of booking.
+  place: Size,                   // How many of the supplier's lines there are, up to and with it.
 }
 
-pub fn Delivery.gap(self) -> Quantity { @shipped - @received }
+pub fn Delivery.due(self) -> Day? {
+  if @origin is :supplier(day) { day } else { none }
+}
+
+pub fn Delivery.received(self) -> Quantity { @receipts.last()?.total else 0 }
+
+pub fn Delivery.gap(self) -> Quantity { @shipped - @received() }
 
 pub fn Delivery.status(self, today: Day) -> Status {
-  due = @due else return if @number is none { :manufacturer_correction } else { :unknown_receipt }
+  :supplier(due) = @origin else {
+    return if @number is none { :manufacturer_correction } else { :unknown_receipt }
+  }
+
   if @number is none { return :supplier_correction }
-  if @receipt_count == 0 {
+  if @receipts.is_empty() {
     return if due >= today { :in_transit } else { :overdue }
   }
 
-  if @received == @shipped { return :agreed }
-  if @received < @shipped { return :counted_short }
-  if @receipt_count > 1 { :booked_again } else { :counted_over }
+  received = @received()
+  if received == @shipped { return :agreed }
+  if received < @shipped { return :counted_short }
+  if @receipts.size > 1 { :booked_again } else { :counted_over }
 }
 
 // The day on which the first of the shipments in transit left.
@@ -62,7 +74,7 @@ pub fn first_departure(deliveries: [Delivery], today: Day) -> Day? {
 
 // A surplus that came since then may be such a shipment, booked under a wrong number or none.
 pub fn Delivery.is_suspect(self, first_left: Day?) -> Bool {
-  @gap() < 0 and first_left is some(left) and @last_received is some(day) and day >= left
+  @gap() < 0 and first_left is some(left) and @receipts.last() is some(last) and last.day >= left
 }
 
 // A shipment that both sides counted alike, and at which their running totals were the same.
@@ -103,7 +115,7 @@ pub spec fn on_its_way(shipments: [Shipment], receipts: [Booking], today: Day, d
 
 pub spec fn in_transit_by(deliveries: [Delivery], today: Day, day: Day) -> Int {
   deliveries.sum(
-    each => if each.status(today) is :in_transit and each.due is some(due) and due <= day {
+    each => if each.status(today) is :in_transit and each.origin is :supplier(due) and due <= day {
       each.shipped
     } else {
       0
@@ -129,7 +141,7 @@ spec fn is_listed_if_it_differs(
   number is none or received == shipment.booking.quantity or any each in differences {
     each.number == number
       and each.shipped == shipment.booking.quantity
-      and each.received == received
+      and each.received() == received
       and each.day == shipment.booking.day
       and knows_receipts(each, receipts)
   }
@@ -139,18 +151,18 @@ spec fn is_listed_if_it_differs(
 // a wrong number or none, an overcount, or a write-off. A double booking accounts for nothing.
 spec fn unaccounted_for(lines: [Delivery], today: Day) -> Int {
   lines.sum(line => match line.status(today) {
-    :overdue => line.shipped - line.received
+    :overdue => line.shipped - line.received()
     :booked_again => 0
-    else => min(line.shipped - line.received, 0)
+    else => min(line.shipped - line.received(), 0)
   })
 }
 
 // Whether a line has a surplus, and a receipt that's late enough to be a truck that's in transit.
 pub spec fn could_be(line: Delivery, truck: Delivery, today: Day) -> Bool {
   truck.status(today) is :in_transit
-    and line.received > line.shipped
-    and line.last_received is some(day)
-    and day >= truck.day
+    and line.received() > line.shipped
+    and line.receipts.last() is some(last)
+    and last.day >= truck.day
 }
 
 // Both books are in the order that they were written, and no two shipments have the same number.
@@ -159,7 +171,7 @@ pub fn reconcile(shipments: [Shipment], receipts: [Booking], today: Day) -> Reco
   claim result.received == receipts.sum(receipt => receipt.quantity)
 
   // The differences explain the whole gap.
-  claim result.differences.sum(each => each.shipped - each.received)
+  claim result.differences.sum(each => each.shipped - each.received())
     == result.shipped - result.received
 
   // What's in transit is each shipment that's on its way, once, on its due date, and nothing else.
@@ -171,8 +183,8 @@ pub fn reconcile(shipments: [Shipment], receipts: [Booking], today: Day) -> Reco
 
   // Each shipment after the agreement that the sides count differently is listed, with both counts.
   claim if has_distinct_numbers(shipments) {
-    every place, shipment in shipments {
-      if place > (result.agreement?.shipment.place else -1) {
+    every at, shipment in shipments {
+      if at >= (result.agreement?.shipment.place else 0) {
         is_listed_if_it_differs(shipment, receipts, result.differences)
       }
     }
@@ -215,14 +227,14 @@ pub fn reconcile(shipments: [Shipment], receipts: [Booking], today: Day) -> Reco
   }
 
   prove every i in 0..shipments.size {
-    if settled == 0 or i > deliveries[settled - 1].place { deliveries[settled..].has(paired[i]) }
+    if settled == 0 or i >= deliveries[settled - 1].place { deliveries[settled..].has(paired[i]) }
   }
 
   // What's settled cancels out, so the rest has the whole gap.
-  prove deliveries[settled..].sum(each => each.shipped - each.received)
-      == paired.sum(each => each.shipped - each.received) by {
-    prove deliveries.sum(each => each.shipped - each.received)
-      == paired.sum(each => each.shipped - each.received)
+  prove deliveries[settled..].sum(each => each.shipped - each.received())
+      == paired.sum(each => each.shipped - each.received()) by {
+    prove deliveries.sum(each => each.shipped - each.received())
+      == paired.sum(each => each.shipped - each.received())
   }
 
   prove unaccounted_for(deliveries[settled..], today) >= unaccounted_for(paired, today) by {
@@ -245,19 +257,18 @@ pub fn reconcile(shipments: [Shipment], receipts: [Booking], today: Day) -> Reco
 spec fn stands_for(delivery: Delivery, shipment: Shipment) -> Bool {
   delivery.number == shipment.booking.number
     and delivery.day == shipment.booking.day
-    and delivery.due == shipment.due
+    and delivery.origin == :supplier(shipment.due)
     and delivery.shipped == shipment.booking.quantity
-    and delivery.receipt_count >= 0
 }
 
 spec fn knows_receipts(delivery: Delivery, receipts: [Booking]) -> Bool {
   delivery.number is none
-    or (delivery.receipt_count == 0)
+    or delivery.receipts.is_empty()
       == every receipt in receipts { receipt.number != delivery.number }
 }
 
 spec fn adds_up_receipts(delivery: Delivery, receipts: [Booking]) -> Bool {
-  delivery.number is none or delivery.received == received_as(delivery.number, receipts)
+  delivery.number is none or delivery.received() == received_as(delivery.number, receipts)
 }
 
 proof fn same_goods_in_transit(
@@ -283,34 +294,35 @@ proof fn same_goods_in_transit(
 // Adds each receipt to the shipment with its number, so it doesn't matter if one truck overtakes
 // another. A line that matches none is placed after the latest shipment that had arrived by then.
 fn pair_up(shipments: [Shipment], receipts: [Booking]) -> List<Delivery> {
-  claim result.sum(each => each.shipped - each.received)
+  claim result.sum(each => each.shipped - each.received())
     == shipments.sum(shipment => shipment.booking.quantity) - receipts.sum(each => each.quantity)
   claim result.size >= shipments.size
-  claim every i in shipments.size..result.size { result[i].due is none }
+  claim every i in shipments.size..result.size { result[i].origin is :manufacturer }
   claim every i in 0..shipments.size { stands_for(result[i], shipments[i]) }
   claim if has_distinct_numbers(shipments) {
     every i in 0..shipments.size { knows_receipts(result[i], receipts) }
   }
 
-  claim every i in 0..shipments.size { result[i].place == i }
+  claim every i in 0..shipments.size { result[i].place == i + 1 }
   claim if has_distinct_numbers(shipments) {
     every i in 0..shipments.size { adds_up_receipts(result[i], receipts) }
   }
 
-  var deliveries = List<Delivery>(), places = Map<Text, Size>()
-  for place, shipment in shipments {
-    invariant every key, i in places { i < place and shipments[i].booking.number == key }
-    invariant every i in 0..place {
-      if shipments[i].booking.number is some(key) { places.has(key) }
+  var deliveries = List<Delivery>(), indexes = Map<Text, Size>()
+  for at, shipment in shipments {
+    invariant every key, i in indexes { i < at and shipments[i].booking.number == key }
+    invariant every i in 0..at {
+      if shipments[i].booking.number is some(key) { indexes.has(key) }
     }
 
     Booking { number, day, quantity } = shipment.booking
-    deliveries.push(Delivery { number, day, due: shipment.due, shipped: quantity, place })
-    if number is some(known) { places[known] = place }
+    origin = Origin.supplier(shipment.due)
+    deliveries.push(Delivery { origin, number, day, shipped: quantity, place: at + 1 })
+    if number is some(known) { indexes[known] = at }
   }
 
-  var latest = -1
-  for at, receipt in receipts {
+  var latest: Size = 0
+  for at, Booking { number, day, quantity } in receipts {
     invariant every i in 0..shipments.size { stands_for(deliveries[i], shipments[i]) }
     invariant if has_distinct_numbers(shipments) {
       every i in 0..shipments.size { knows_receipts(deliveries[i], receipts[..at]) }
@@ -320,25 +332,17 @@ fn pair_up(shipments: [Shipment], receipts: [Booking]) -> List<Delivery> {
       every i in 0..shipments.size { adds_up_receipts(deliveries[i], receipts[..at]) }
     }
 
-    if receipt.number is some(number) and places.get(number) is some(place) {
-      deliveries[place].received += receipt.quantity
-      deliveries[place].receipt_count += 1
-      deliveries[place].last_received = receipt.day
-      deliveries[place].last_receipt = at
-      excess = min(-deliveries[place].gap(), receipt.quantity)
-      if excess > 0 {
-        deliveries[place].excesses.push(Excess { day: receipt.day, quantity: excess })
-      }
-
-      latest = max(latest, place)
+    if number is some(known) and indexes.get(known) is some(index) {
+      edit shipment = deliveries[index]
+      shipment.receipts.push(Receipt { day, total: shipment.received() + quantity, position: at })
+      latest = max(latest, shipment.place)
     } else {
+      receipt = Receipt { day, total: quantity, position: at }
       deliveries.push(Delivery {
-        number: receipt.number,
-        day: receipt.day,
-        received: receipt.quantity,
-        receipt_count: 1,
-        last_received: receipt.day,
-        last_receipt: at,
+        origin: :manufacturer,
+        number,
+        day,
+        receipts: [receipt],
         place: latest,
       })
     }
@@ -347,10 +351,13 @@ fn pair_up(shipments: [Shipment], receipts: [Booking]) -> List<Delivery> {
   deliveries
 }
 
+// How much of the manufacturer's book has to be read to find all of this line's receipts.
+fn Delivery.receipts_read(self) -> Size { @receipts.last().map(last => last.position + 1) else 0 }
+
 // Returns how many deliveries there are up to and including the last one on which the sides agreed.
 fn count_settled(deliveries: [Delivery], today: Day) -> Size {
   claim result <= deliveries.size
-  claim deliveries[..result].sum(each => each.shipped - each.received) == 0
+  claim deliveries[..result].sum(each => each.shipped - each.received()) == 0
   claim every each in deliveries[..result] { each.status(today) != :in_transit }
   claim unaccounted_for(deliveries[..result], today) <= 0
   claim every line in deliveries[..result] {
@@ -358,11 +365,11 @@ fn count_settled(deliveries: [Delivery], today: Day) -> Size {
   }
 
   first_left = first_departure(deliveries, today)
-  var settled = 0, gap: Quantity = 0, last_surplus = -1
+  var settled = 0, gap: Quantity = 0, after_surplus: Size = 0
   var has_overdue = false, double_booked: Quantity = 0  // These start again at each agreement.
   for at, delivery in deliveries {
-    invariant gap == deliveries[..at].sum(each => each.shipped - each.received)
-    invariant deliveries[..settled].sum(each => each.shipped - each.received) == 0
+    invariant gap == deliveries[..at].sum(each => each.shipped - each.received())
+    invariant deliveries[..settled].sum(each => each.shipped - each.received()) == 0
     invariant unaccounted_for(deliveries[..at], today) <= gap + double_booked
     invariant has_overdue or unaccounted_for(deliveries[..at], today) <= 0
 
@@ -376,7 +383,7 @@ fn count_settled(deliveries: [Delivery], today: Day) -> Size {
     gap += delivery.gap()
 
     // Nor would a surplus that was only booked after this shipment's receipt.
-    if delivery.gap() < 0 { last_surplus = max(last_surplus, delivery.last_receipt) }
+    if delivery.gap() < 0 { after_surplus = max(after_surplus, delivery.receipts_read()) }
 
     // Nor would a double booking that hasn't been taken off, while a shipment has no receipt.
     if status is :overdue { has_overdue = true }
@@ -384,7 +391,7 @@ fn count_settled(deliveries: [Delivery], today: Day) -> Size {
     if status is :manufacturer_correction { double_booked -= max(delivery.gap(), 0) }
     if has_overdue and double_booked > 0 { continue }
 
-    if status is :agreed and gap == 0 and last_surplus < delivery.last_receipt {
+    if status is :agreed and gap == 0 and after_surplus < delivery.receipts_read() {
       settled = at + 1
       has_overdue = false
       double_booked = 0

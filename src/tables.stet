@@ -101,10 +101,10 @@ pub fn differences(assessment: Assessment) -> Table {
         each.number else "",
         show_day(each.day),
         "{each.shipped}",
-        "{each.received}",
+        "{each.received()}",
         "{each.gap()}",
         status.label,
-        if status is :in_transit | :overdue { day_cell(each.due) } else { "" },
+        if status is :in_transit | :overdue { day_cell(each.due()) } else { "" },
       ]
     }),
   }

@@ -65,7 +65,7 @@ fn overdue_shipments(assessment: Assessment) -> List<Text> {
   for line in assessment.books.differences {
     if line.status(assessment.today) is not :overdue { continue }
     number = line.number else panic("an overdue shipment has a number")
-    due = line.due else panic("an overdue shipment has a due date")
+    due = line.due() else panic("an overdue shipment has a due date")
     found.push(
       "Shipment {number} was due on {show_day(due)} and has no receipt. It may be late or lost."
     )
