@@ -351,10 +351,9 @@ fn pair_up(shipments: [Shipment], receipts: [Booking]) -> List<Delivery> {
   deliveries
 }
 
-// How much of the manufacturer's book has to be read to find all of this line's receipts.
-fn Delivery.receipts_read(self) -> Size { @receipts.last().map(last => last.position + 1) else 0 }
-
 // Returns how many deliveries there are up to and including the last one on which the sides agreed.
+// That's a shipment which they count alike, where their totals match, and to which none of the four
+// objections below applies.
 fn count_settled(deliveries: [Delivery], today: Day) -> Size {
   claim result <= deliveries.size
   claim deliveries[..result].sum(each => each.shipped - each.received()) == 0
@@ -364,39 +363,65 @@ fn count_settled(deliveries: [Delivery], today: Day) -> Size {
     every truck in deliveries { not could_be(line, truck, today) }
   }
 
-  first_left = first_departure(deliveries, today)
-  var settled = 0, gap: Quantity = 0, after_surplus: Size = 0
-  var has_overdue = false, double_booked: Quantity = 0  // These start again at each agreement.
-  for at, delivery in deliveries {
+  end = min(count_before_transit(deliveries, today), count_before_suspect(deliveries, today))
+  var settled = 0, gap: Quantity = 0, surpluses = Surpluses {}, stretch = Stretch {}
+  for at, delivery in deliveries[..end] {
     invariant gap == deliveries[..at].sum(each => each.shipped - each.received())
     invariant deliveries[..settled].sum(each => each.shipped - each.received()) == 0
-    invariant unaccounted_for(deliveries[..at], today) <= gap + double_booked
-    invariant has_overdue or unaccounted_for(deliveries[..at], today) <= 0
+    invariant unaccounted_for(deliveries[..at], today) <= gap + stretch.double_booked
+    invariant stretch.has_overdue or unaccounted_for(deliveries[..at], today) <= 0
 
     status = delivery.status(today)
-
-    // A miscount could cancel out a shipment in transit, but that wouldn't make it an agreement.
-    if status is :in_transit { break }
-
-    // Nor would a receipt that may be such a shipment, which would then count twice.
-    if delivery.is_suspect(first_left) { break }
     gap += delivery.gap()
+    surpluses.add(delivery)
+    stretch.add(status, delivery.gap())
 
-    // Nor would a surplus that was only booked after this shipment's receipt.
-    if delivery.gap() < 0 { after_surplus = max(after_surplus, delivery.receipts_read()) }
-
-    // Nor would a double booking that hasn't been taken off, while a shipment has no receipt.
-    if status is :overdue { has_overdue = true }
-    if status is :booked_again { double_booked -= delivery.gap() }
-    if status is :manufacturer_correction { double_booked -= max(delivery.gap(), 0) }
-    if has_overdue and double_booked > 0 { continue }
-
-    if status is :agreed and gap == 0 and after_surplus < delivery.receipts_read() {
-      settled = at + 1
-      has_overdue = false
-      double_booked = 0
-    }
+    if status is not :agreed or gap != 0 { continue }
+    if surpluses.any_booked_after(delivery) or stretch.may_hide_a_lost_truck() { continue }
+    settled = at + 1
+    stretch = Stretch {}
   }
 
   settled
 }
+
+// First objection: a miscount could cancel out a shipment in transit, so no agreement follows one.
+fn count_before_transit(deliveries: [Delivery], today: Day) -> Size {
+  deliveries.find_where(each => each.status(today) is :in_transit) else deliveries.size
+}
+
+// Second objection: a receipt that may be a shipment in transit would count twice if it were
+// settled, so no agreement follows one of those either.
+fn count_before_suspect(deliveries: [Delivery], today: Day) -> Size {
+  first_left = first_departure(deliveries, today)
+  deliveries.find_where(each => each.is_suspect(first_left)) else deliveries.size
+}
+
+// Third objection: a surplus that was only booked after a shipment's receipt can't have made the
+// totals match at that shipment.
+type Surpluses { last_position: Size? = none }
+
+fn Surpluses.add(edit self, line: Delivery) {
+  if line.gap() < 0 and line.receipts.last() is some(last) {
+    @last_position = max(last.position, @last_position else last.position)
+  }
+}
+
+fn Surpluses.any_booked_after(self, shipment: Delivery) -> Bool {
+  @last_position is some(position) and shipment.receipts.all(each => each.position < position)
+}
+
+// Fourth objection: a double booking that hasn't been taken off may stand in for a shipment that
+// has no receipt. That's judged on the stretch of lines since the previous agreement.
+type Stretch { has_overdue: Bool = false, double_booked: Quantity = 0 }
+
+fn Stretch.add(edit self, status: Status, gap: Quantity) {
+  match status {
+    :overdue => @has_overdue = true
+    :booked_again => @double_booked -= gap
+    :manufacturer_correction => @double_booked -= max(gap, 0)
+    else => {}
+  }
+}
+
+fn Stretch.may_hide_a_lost_truck(self) -> Bool { @has_overdue and @double_booked > 0 }
