@@ -39,6 +39,22 @@ type BookRow { source: Source, number: Text?, day: Day, total: Int, due: Day? = 
 // A line of a schedule, as its side wrote it. For a promise, `day` is its week's Monday.
 type ScheduleRow { source: Source, issued: Day, day: Day, total: Int, counted_on: Day }
 
+fn ScheduleRow.new(
+  source: Source,
+  issued: time.Date,
+  day: Day,
+  total: Int,
+  counted_on: time.Date?,
+) -> ScheduleRow {
+  ScheduleRow {
+    source,
+    issued: issued.day_number(),
+    day,
+    total,
+    counted_on: (counted_on else issued).day_number(),
+  }
+}
+
 // What one side wrote about one part.
 type SideRows {
   book: List<BookRow> = [],
@@ -48,6 +64,7 @@ type SideRows {
 
 type PartRows {
   terms: PartCells,
+  since: Day,
   pickup_days: Weekdays,
   manufacturer: SideRows = SideRows {},
   supplier: SideRows = SideRows {},
@@ -68,7 +85,7 @@ pub fn load(sheets: Sheets, today: Day) -> List<Part> {
   catalog.add_resets(sheets)
 
   var parts = List<Part>()
-  for _, edit rows in catalog.parts { parts.push(build_part(edit rows, calendar, today)) }
+  for (_, rows) in take catalog.parts.into_list() { parts.push(build_part(rows, calendar, today)) }
   parts
 }
 
@@ -107,7 +124,7 @@ fn Catalog.add_parts(edit self, sheets: Sheets) {
     }
 
     pickup_days = read_pickup_days(cells.pickup_days, source)
-    @parts[cells.part] = PartRows { terms: cells, pickup_days }
+    @parts[cells.part] = PartRows { terms: cells, since: cells.since.day_number(), pickup_days }
   }
 }
 
@@ -120,7 +137,8 @@ fn read_pickup_days(cell: Text?, source: Source) -> Weekdays {
 fn Catalog.add_books(edit self, sheets: Sheets) {
   for Row { source, cells } in sheets.rows<ShipmentCells>(:shipments) {
     edit rows = @find(cells.part, source)
-    day = rows.day_in_count(cells.date, source)
+    day: Day = cells.date.day_number()
+    rows.check_in_count(day, source)
     due = cells.due.map(date => Int(date.day_number()))
     if due is some(arrival) and arrival < day {
       fail source.problem("it's due before it was shipped")
@@ -137,56 +155,44 @@ fn Catalog.add_books(edit self, sheets: Sheets) {
 
   for Row { source, cells } in sheets.rows<ReceiptCells>(:receipts) {
     edit rows = @find(cells.part, source)
-    day = rows.day_in_count(cells.date, source)
+    day: Day = cells.date.day_number()
+    rows.check_in_count(day, source)
     rows.manufacturer.book.push(BookRow { source, number: cells.shipment, day, total: cells.total })
   }
 }
 
-fn PartRows.day_in_count(self, date: time.Date, source: Source) -> Day {
-  if date < @terms.since {
-    fail source.problem("{date} is before the agreed date, {@terms.since}")
+// The books begin on the agreed date, so they can't take a row from an older count. A schedule's
+// row can be restated, so its message says how.
+fn PartRows.check_in_count(self, day: Day, source: Source) {
+  if day >= @since { return }
+
+  detail = if source.sheet is :demand | :promises {
+    "so this may be in an older count; give the total as counted from since, {show_day(@since)}, and put that date under counted_on"
+  } else {
+    show_day(@since)
   }
 
-  date.day_number()
-}
-
-// The books begin on the agreed date, so they can't convert a total from an older count.
-fn PartRows.day_counted_on(self, date: time.Date, source: Source) -> Day {
-  if date < @terms.since {
-    fail source.problem(
-      "{date} is before the agreed date, so this may be in an older count; give the total as counted from since, {@terms.since}, and put that date under counted_on"
-    )
-  }
-
-  date.day_number()
+  fail source.problem("{show_day(day)} is before the agreed date, {detail}")
 }
 
 fn Catalog.add_schedules(edit self, sheets: Sheets) {
   for Row { source, cells } in sheets.rows<DemandCells>(:demand) {
-    edit rows = @find(cells.part, source)
-    counted_on = rows.day_counted_on(cells.counted_on else cells.issued, source)
-    rows.manufacturer.schedule.push(ScheduleRow {
-      source,
-      issued: cells.issued.day_number(),
-      day: cells.date.day_number(),
-      total: cells.total,
-      counted_on,
-    })
+    row = ScheduleRow(source, cells.issued, cells.date.day_number(), cells.total, cells.counted_on)
+    @add_schedule_row(cells.part, :manufacturer, row)
   }
 
   for Row { source, cells } in sheets.rows<PromiseCells>(:promises) {
     week = Week.parse(cells.week)
       else fail source.problem("week: must be a week such as 2027-W02, or a date in it")
-    edit rows = @find(cells.part, source)
-    counted_on = rows.day_counted_on(cells.counted_on else cells.issued, source)
-    rows.supplier.schedule.push(ScheduleRow {
-      source,
-      issued: cells.issued.day_number(),
-      day: week.monday,
-      total: cells.total,
-      counted_on,
-    })
+    row = ScheduleRow(source, cells.issued, week.monday, cells.total, cells.counted_on)
+    @add_schedule_row(cells.part, :supplier, row)
   }
+}
+
+fn Catalog.add_schedule_row(edit self, part: Str, side: Side, row: ScheduleRow) {
+  edit rows = @find(part, row.source)
+  rows.check_in_count(row.counted_on, row.source)
+  rows.side(side).schedule.push(row)
 }
 
 // A row with no part is for every part, unless one has a row of its own for that side and day.
@@ -203,7 +209,8 @@ fn Catalog.add_resets(edit self, sheets: Sheets) {
     reset = Reset { day, amount: cells.amount, schedule_amount: cells.schedule_amount }
     if cells.part is some(name) {
       edit rows = @find(name, source)
-      rows.side(cells.side).resets[rows.day_in_count(cells.date, source)] = reset
+      rows.check_in_count(day, source)
+      rows.side(cells.side).resets[day] = reset
     } else if cells.amount is none and cells.schedule_amount is none {
       for _, edit rows in @parts { _ = rows.side(cells.side).resets.get_or_insert(day, reset) }
     } else {
@@ -224,11 +231,12 @@ fn PartRows.side(self, side: Side) -> edit SideRows {
   }
 }
 
-fn build_part(edit rows: PartRows, calendar: Frozen<Calendar>, today: Day) -> Part {
+fn build_part(take rows: PartRows, calendar: Frozen<Calendar>, today: Day) -> Part {
   claim if succeeds { reconcile.has_distinct_numbers(result.shipments) }
 
-  later_rows = rows.manufacturer.keep_until(today) + rows.supplier.keep_until(today)
-  PartRows { terms, pickup_days, manufacturer, supplier } = rows
+  PartRows { terms, since, pickup_days, .. } = rows
+  supplier = Ledger(take rows.supplier, since, today)
+  manufacturer = Ledger(take rows.manufacturer, since, today)
   check_numbers(supplier.book)
 
   var shipments = List<Shipment>()
@@ -237,8 +245,7 @@ fn build_part(edit rows: PartRows, calendar: Frozen<Calendar>, today: Day) -> Pa
     shipments.push(Shipment { booking, due })
   }
 
-  since = terms.since.day_number()
-  weekly = supplier.releases(since, today).last()?.schedule.points else []
+  weekly = supplier.releases().last()?.schedule.points else []
   receipts = manufacturer.bookings()
   canceled = cancellations.take_out(edit shipments, receipts)
   Part {
@@ -253,28 +260,48 @@ fn build_part(edit rows: PartRows, calendar: Frozen<Calendar>, today: Day) -> Pa
     shipments,
     canceled,
     receipts,
-    reset_from_shipped: supplier.count().delivered(0, today),
-    reset_from_received: manufacturer.count().delivered(0, today),
-    coming_resets: supplier.resets_from(today),
-    releases: manufacturer.releases(since, today),
+    reset_from_shipped: supplier.reset_so_far(),
+    reset_from_received: manufacturer.reset_so_far(),
+    coming_resets: supplier.coming_resets(),
+    releases: manufacturer.releases(),
     promises: Schedule {
       points: weekly.map(week => Point {
         ..week,
         day: calendar.arrival(Week { monday: week.day }),
       }),
     },
-    later_rows,
+    later_rows: supplier.later_rows + manufacturer.later_rows,
   }
 }
 
-// Puts the rows in order, drops those from after today, and returns how many it dropped.
-fn SideRows.keep_until(edit self, today: Day) -> Int {
-  size = @book.size + @schedule.size
-  @book.retain(row => row.day <= today)
-  @book.sort_by(row => row.day)
-  @schedule.retain(row => row.issued <= today)
-  @schedule.sort_by(row => (row.issued, row.day))
-  size - @book.size - @schedule.size
+// One side's rows for a part as they stand today, in order, and the count that undoes its resets.
+type Ledger {
+  since: Day,
+  today: Day,
+  book: List<BookRow>,
+  schedule: List<ScheduleRow>,
+  resets: List<Reset>,
+  count: Count,
+  later_rows: Int,  // How many rows were left out for being dated or issued after today.
+}
+
+fn Ledger.new(take rows: SideRows, since: Day, today: Day) -> Ledger {
+  // The count is that of the side's own resets and book.
+  claim result.count == Count(result.resets, stated_totals(result.book))
+
+  size = rows.book.size + rows.schedule.size
+  book = (take rows.book).into_filtered(row => row.day <= today).sorted_by(row => row.day)
+  schedule = (take rows.schedule)
+    .into_filtered(row => row.issued <= today)
+    .sorted_by(row => (row.issued, row.day))
+  resets = rows.resets.values()
+  count = Count(resets, stated_totals(book))
+  later_rows = size - book.size - schedule.size
+  Ledger { since, today, book, schedule, resets, count, later_rows }
+}
+
+fn stated_totals(book: [BookRow]) -> List<Point> {
+  book.map(row => Point { day: row.day, total: row.total })
 }
 
 spec fn are_distinct(rows: [BookRow]) -> Bool {
@@ -302,32 +329,30 @@ fn check_numbers(shipments: [BookRow]) {
   }
 }
 
-fn SideRows.count(self) -> Count {
-  Count(@resets.values(), @book.map(row => Point { day: row.day, total: row.total }))
-}
+// What the resets so far have taken off the side's own total.
+fn Ledger.reset_so_far(self) -> Quantity { @count.delivered(0, @today) }
 
-fn SideRows.resets_from(self, today: Day) -> List<Reset> {
-  @resets.values().filter(reset => reset.day >= today).sorted_by(reset => reset.day)
+fn Ledger.coming_resets(self) -> List<Reset> {
+  @resets.filter(reset => reset.day >= @today).sorted_by(reset => reset.day)
 }
 
 // Returns a booking for each row of the book, with the quantity by which its total rose.
-fn SideRows.bookings(self) -> List<Booking> {
+fn Ledger.bookings(self) -> List<Booking> {
   // Up to each row, the quantities add up to its total and all that had been reset before its day.
   claim if succeeds {
     result.size == @book.size and every i, row in @book {
       result[i].number == row.number
         and result[i].day == row.day
         and result[..i + 1].sum(each => each.quantity)
-          == row.total + resets.off_deliveries(@count().deductions, row.day)
+          == row.total + resets.off_deliveries(@count.deductions, row.day)
     }
   }
 
-  count = @count()
   var bookings = List<Booking>(), previous: Quantity = 0
   for at, row in @book {
     invariant bookings.size == at and previous == bookings.sum(each => each.quantity)
 
-    total = count.delivered(row.total, row.day)
+    total = @count.delivered(row.total, row.day)
     if total < previous and row.number is not none {
       fail row.source.problem(
         "the running total falls by {previous - total}; list a year end in resets.csv, or leave the shipment blank for a correction"
@@ -341,33 +366,29 @@ fn SideRows.bookings(self) -> List<Booking> {
   bookings
 }
 
-fn SideRows.releases(self, since: Day, today: Day) -> List<Release> {
-  count = @count()
+fn Ledger.releases(self) -> List<Release> {
   var releases = List<Release>()
   for rows in @schedule.chunks_by(row => row.issued) {
-    releases.push(Release {
-      issued: rows[0].issued,
-      schedule: @converted(rows, count, since, today),
-    })
+    releases.push(Release { issued: rows[0].issued, schedule: @converted(rows) })
   }
 
   releases
 }
 
-fn SideRows.converted(self, rows: [ScheduleRow], count: Count, since: Day, today: Day) -> Schedule {
+fn Ledger.converted(self, rows: [ScheduleRow]) -> Schedule {
   // Each row gets back all that had been reset before the day that it's counted on.
   claim if succeeds {
     result.points.size == rows.size and every i, row in rows {
       result.points[i].day == row.day
         and result.points[i].total
-          == row.total + resets.off_schedule(count.deductions, row.counted_on)
+          == row.total + resets.off_schedule(@count.deductions, row.counted_on)
     }
   }
 
   var points = List<Point>()
   for row in rows {
-    @check_count_is_known(row, since, today)
-    point = Point { day: row.day, total: count.scheduled(row.total, row.counted_on) }
+    @check_count_is_known(row)
+    point = Point { day: row.day, total: @count.scheduled(row.total, row.counted_on) }
     check_follows(point, points.last(), row.source)
     points.push(point)
   }
@@ -377,15 +398,15 @@ fn SideRows.converted(self, rows: [ScheduleRow], count: Count, since: Day, today
 
 // A release from before a year end had to assume what the reset would take off, and the books can't
 // say what it assumed.
-fn SideRows.check_count_is_known(self, row: ScheduleRow, since: Day, today: Day) {
-  for day, reset in @resets {
-    if day >= row.counted_on or (reset.amount else reset.schedule_amount) is not none { continue }
-    if day >= today {
+fn Ledger.check_count_is_known(self, row: ScheduleRow) {
+  for Reset { day, amount, schedule_amount } in @resets {
+    if day >= row.counted_on or (amount else schedule_amount) is not none { continue }
+    if day >= @today {
       fail row.source.problem("the coming reset on {show_day(day)} needs an amount in resets.csv")
     }
 
     // A reset for every part may be older than this part's count, and then it took nothing off.
-    if day >= max(row.issued, since) {
+    if day >= max(row.issued, @since) {
       fail row.source.problem("the reset on {show_day(day)} needs an amount in resets.csv")
     }
   }
