@@ -1,6 +1,7 @@
 // Days, weeks and working days.
 
 import time
+import ./sheets { CalendarCells, Row, Sheets, Source }
 
 // A count of days from 1970-01-01. It's a plain Int, since a due date may lie past the last Date.
 pub type Day = Int
@@ -68,6 +69,29 @@ pub data Calendar {
   weekdays: [Bool; 7] = [true, true, true, true, true, false, false],  // Monday comes first.
   exceptions: Map<Day, Bool> = Map(),  // Holidays are false, and extra working days are true.
 } where weekdays.has(true)
+
+pub fn Calendar.read(sheets: Sheets) -> Calendar {
+  var weekdays = Calendar {}.weekdays, exceptions = Map<Day, Bool>(), seen = Set<Text>()
+  for Row { source, cells } in sheets.rows<CalendarCells>(:calendar) {
+    name = cells.day.lower_ascii()
+    if seen.has(name) { fail source.problem("{cells.day} is listed twice") }
+    seen.add(name)
+
+    if Weekday.from_name(name) is some(weekday) {
+      weekdays[Int(weekday)] = cells.working is :yes
+    } else {
+      date = time.Date.parse(name)
+        else fail source.problem("day: must be a date, or a weekday such as saturday")
+      exceptions[date.day_number()] = cells.working is :yes
+    }
+  }
+
+  if not weekdays.has(true) {
+    fail Source { sheet: :calendar, line: 1 }.problem("no day of the week is a working day")
+  }
+
+  Calendar { weekdays, exceptions }
+}
 
 pub fn Calendar.is_working(self, day: Day) -> Bool {
   @exceptions.get(day) else @weekdays[days_since_monday(day)]

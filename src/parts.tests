@@ -1,5 +1,7 @@
 import random
+import ./calendar { show_day }
 import ./helpers { Rows, on, totals }
+import ./sheets { Side }
 
 fn part(rows: Rows) -> Part { load(rows.sheets(), on("2027-01-08"))[0] }
 
