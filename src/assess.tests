@@ -5,10 +5,10 @@ import random
 import time
 import ./export { Export }
 import ./helpers { Rows, on }
-import ./history { AnyDay, Delay, History, Line, PastDay, Pieces, Truck, today, total }
+import ./model/history { AnyDay, Delay, History, Line, PastDay, Pieces, Truck, today, total }
 import ./loads { loads }
-import ./packs { Order, PackSize, Situation, Terms, TruckSize, WeekdayNumber }
-import ./plans { Moved, NearDay, Plan, last_day }
+import ./model/shipping_plan { Order, PackSize, Situation, Terms, TruckSize, WeekdayNumber }
+import ./model/releases { Moved, NearDay, Release, last_day }
 import ./rebase
 import ./schedule { Point, Schedule }
 import ./shipping
@@ -22,7 +22,7 @@ type Period = Int where 0 <= it <= 9
 
 type Story {
   history: History,
-  plans: List<Plan>,
+  releases: List<Release>,
   no_change_days: Period,
   promised_on: PastDay,
   promises_counted_on: [NearDay?; 6],
@@ -99,12 +99,13 @@ fn Written.cells(self, pieces: Int, issued: Int, counted_on: NearDay?) -> Text {
   "{pieces - @taken[day]},{if counted_on is none { "" } else { "{date(day)}" }}"
 }
 
-fn Written.release(self, plan: Plan) -> Text {
+fn Written.release(self, release: Release) -> Text {
   var text = ""
-  for day in plan.row_days() {
-    counted_on = plan.recounts.first_where(((from, _)) => from <= day).map(((_, stated)) => stated)
+  for day in release.row_days() {
+    counted_on =
+      release.recounts.first_where(((from, _)) => from <= day).map(((_, stated)) => stated)
     text.add(
-      "P,{date(plan.issued)},{date(day)},{@cells(plan.due_by(day), plan.issued, counted_on)}\n"
+      "P,{date(release.issued)},{date(day)},{@cells(release.due_by(day), release.issued, counted_on)}\n"
     )
   }
 
@@ -119,7 +120,10 @@ fn Story.written(self, supplier_ends: [YearEnd] = [], manufacturer_ends: [YearEn
     parts: "P,2026-01-01,{@history.transit_days},{@no_change_days}",
     shipments: supplier.book,
     receipts: manufacturer.book,
-    demand: plans.one_a_day(@plans).reversed().map(plan => manufacturer.release(plan)).join(""),
+    demand: releases.one_a_day(@releases)
+      .reversed()
+      .map(release => manufacturer.release(release))
+      .join(""),
     resets: supplier.resets + manufacturer.resets,
   }
 
@@ -169,8 +173,8 @@ fn Story.arrivals(self, arrived: Int) -> List<Int> {
   arrivals
 }
 
-fn Story.standing(self) -> plans.Standing {
-  plans.follow(@plans, @history.books().received, @no_change_days)
+fn Story.standing(self) -> releases.Standing {
+  releases.follow(@releases, @history.books().received, @no_change_days)
 }
 
 fn Story.runs_short(self, arrived: Int) -> Shortage? {
@@ -352,7 +356,7 @@ fn year_ends(edit rng: random.Rng) -> List<YearEnd> {
 fn busy_story(edit rng: random.Rng) -> Story {
   var story = Story {
     history: history.busy(edit rng),
-    plans: plans.rolling(edit rng),
+    releases: releases.rolling(edit rng),
     no_change_days: Period(rng.below(10)),
     promised_on: PastDay(rng.below(today + 1)),
     promises_counted_on: [none; 6],
@@ -383,8 +387,8 @@ test "long plans follow the model, through holidays and coming resets" (seed: u6
       pickup_days: List.filled_by(rng.below(5), _ => WeekdayNumber(rng.below(7))),
     }
 
-    for edit plan in story.plans {
-      plan.needs = List.filled_by(10, _ => (coming_day(edit rng), Pieces(rng.below(10))))
+    for edit release in story.releases {
+      release.needs = List.filled_by(10, _ => (coming_day(edit rng), Pieces(rng.below(10))))
     }
 
     // No schedule is counted on a day after these, so they change no other file.

@@ -1,7 +1,7 @@
 import random
 import ./forecast { Shortage, Supply }
 import ./helpers { Rows, booked, on, sent, totals }
-import ./history { Fate, History, Line, Truck }
+import ./model/history { Fate, History, Line, Truck }
 import ./reconcile { Booking, Shipment, reconcile }
 
 // Gives the lower and the higher count of what has arrived.

@@ -1,7 +1,7 @@
 // Models the shipping plan a day and a pack at a time. It calls nothing of the program's.
 
 import ./history { History, Line, today, total }
-import ./plans { last_day }
+import ./releases { last_day }
 
 pub type PackSize = Int where 1 <= it <= 6
 pub type TruckSize = Int where 1 <= it <= 8
