@@ -1,4 +1,7 @@
 import ./helpers { Rows }
+import ./model/files { write_story }
+import ./model/stories { Story, YearEnd }
+import ./shipping
 
 test "a table with no rows still has its header" {
   expect as_csv(:changes, []) == "Part,Issued,Date,Change,Total was,Total is\n"
@@ -29,4 +32,24 @@ test "a name can't send codes to the terminal" {
 
   text = as_csv(each(Export.all), [rows.assessment()])
   expect text.contains("\u{fffd}P") and not text.contains("\u{1b}")
+}
+
+fn plan_without_totals(found: Assessment) -> List<shipping.Row> {
+  shipping.plan(found).map(row => shipping.Row { ..row, supplier_total: 0 })
+}
+
+test "resets change nothing in any exported table, but for the plan's Supplier total" (
+  story: Story,
+  supplier_ends: List<YearEnd>,
+  manufacturer_ends: List<YearEnd>,
+) {
+  plain = [write_story(story).assessment()]
+  reset = [write_story(story, supplier_ends, manufacturer_ends).assessment()]
+  for choice in Export.all {
+    if choice is :plan {
+      expect plan_without_totals(reset[0]) == plan_without_totals(plain[0])
+    } else {
+      expect as_csv(choice, reset) == as_csv(choice, plain)
+    }
+  }
 }

@@ -1,4 +1,13 @@
+import random
+import ./forecast { Supply }
 import ./helpers { Rows }
+import ./loads { loads }
+import ./model/comparisons { promise_warnings }
+import ./model/files { write_story }
+import ./model/outlook
+import ./model/shipping_plan { WeekdayNumber }
+import ./model/stories { coming_day, crowded_story }
+import ./schedule { Point, Schedule }
 
 fn warnings_for(rows: Rows) -> List<Text> { warnings(rows.assessment()) }
 
@@ -127,4 +136,32 @@ test "each cancellation is named last, in the supplier's order, through its due 
     "Shipment Z is taken as canceled.",
     "Shipment B is taken as canceled.",
   ]
+}
+
+// Whether the plan would need express freight, if just the unshipped promises were required.
+fn promises_need_express(found: Assessment) -> Bool {
+  Assessment { part, supply, .. } = found
+  unshipped = Schedule {
+    points: supply.open_promises.points.map(point => Point {
+      ..point,
+      total: supply.still_promised_by(point.day),
+    }),
+  }
+
+  nothing = Supply { ..supply, surely_arrived: 0, maybe_arrived: 0, in_transit: [] }
+  loads(unshipped, nothing, part, found.today).any(load => load.pickup is none)
+}
+
+test "there's a warning just when keeping the promises would take express freight" (seed: u64) {
+  var rng = random.new(seed)
+  for _ in 0..10 {
+    var story = crowded_story(edit rng)
+    story.history.holidays = List.filled_by(rng.below(12), _ => coming_day(edit rng))
+    story.terms.pickup_days = List.filled_by(rng.below(4), _ => WeekdayNumber(rng.below(7)))
+    if rng.below(3) == 0 { story.terms.max_packs = none }
+
+    found = write_story(story).assessment()
+    expect promise_warnings(found).size == if promises_need_express(found) { 1 } else { 0 }
+    expect promise_warnings(found) == [outlook.promise_warning(story)].filter_map(text => text)
+  }
 }
