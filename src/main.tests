@@ -18,10 +18,90 @@ fn refused(message: Str) -> CommandResult {
   CommandResult { exit_code: 2, stderr: "reconcile: {message}\n" }
 }
 
+// Runs the command on a folder that has just these rows.
+fn expect_run(rows: Rows, options: Str, expected: CommandResult) {
+  scenarios.run(main, autostart: false, () => {
+    for sheet, text in rows.sheets().texts { write_file("in/{sheet.file_name()}", text) }
+    expect run_command("in --as-of 2027-01-08 {options}") == expected
+  })
+}
+
+fn expect_export(rows: Rows, choice: Str, expected: CommandResult) {
+  expect_run(rows, "--csv {choice}", expected)
+}
+
+fn expect_summary(rows: Rows, exit_code: u8, line: Str) {
+  header =
+    "Part,Status,First short,By,Really short,In transit,Disputed,Changes,Warnings,Last agreed"
+  expect_export(rows, "summary", CommandResult { exit_code, stdout: "{header}\n{line}\n" })
+}
+
+fn expect_plan(rows: Rows, exit_code: u8, lines: Str) {
+  header = "Part,Ship on,Freight,Quantity,Supplier total,Needed,Really needed,Not promised"
+  expect_export(rows, "plan", CommandResult { exit_code, stdout: "{header}\n{lines}\n" })
+}
+
+fn expect_only_warning(rows: Rows, warning: Str) {
+  stdout = "Part,Warning\nP,\"{warning}\"\n"
+  expect_export(rows, "warnings", CommandResult { exit_code: 0, stdout })
+}
+
+const usual_terms = "P,2026-09-01,3,10"
+
+// Gives P the usual terms, and puts a first truck before these rows: A, whose 100 have arrived.
+fn Rows.after_first_truck(self) -> Rows {
+  Rows {
+    ..self,
+    parts: usual_terms,
+    shipments: "P,A,2026-12-01,100,\n{@shipments}",
+    receipts: "P,A,2026-12-04,100\n{@receipts}",
+  }
+}
+
+// The report, the options and the exit code
+
 test "the example's report tells real shortages from disputes and goods in transit" with scenarios {
   with_example(() => {
     expected = example_report.utf8_lossy()
     expect run_command("in --as-of 2027-01-08") == CommandResult { exit_code: 1, stdout: expected }
+  })
+}
+
+test "the report warns of a canceled truck, and leaves out the empty tables" with scenarios {
+  rows = Rows {
+    shipments: "P,B,2027-01-07,150,\nP,,2027-01-07,100,",
+    demand: "P,2027-01-08,2027-01-15,60,",
+    promises: "P,2027-01-04,2027-W02,180,",
+    resets: "manufacturer,2026-12-31,P,,",
+  }.after_first_truck()
+
+  expect_run(rows, "", CommandResult {
+    exit_code: 0,
+    stdout: """
+      As of 2027-01-08
+
+      Part  Status   First short  By  Really short  In transit  Disputed  Changes  Warnings  Last agreed
+      P     covered                                          0         0        0         1  A
+
+      == P ==
+      Covered to the end of the manufacturer's schedule, 2027-01-15.
+      Last agreed at shipment A of 2026-12-01, on a total of 100.
+      Warning: Shipment B is taken as canceled.
+
+      Totals                 Own count  Resets  Since 2026-09-01  Since last agreed
+      Supplier shipped             100       0               100                  0
+      Manufacturer received          0     100               100                  0
+
+      Schedules, counted from the last agreement:
+      Date        Required  Promised  Expected  Balance
+      2027-01-08                             0
+      2027-01-15        60        80        80       20
+
+      Shipping plan:
+      Ship on     Freight  Quantity  Supplier total  Needed      Really needed  Not promised
+      2027-01-12  normal         60             160  2027-01-15  2027-01-15                0
+
+      """,
   })
 }
 
@@ -35,6 +115,28 @@ test "--part chooses the parts, and a covered one exits with 0" with scenarios {
   })
 }
 
+test "--part can be repeated, and the soonest shortage still comes first" with scenarios {
+  rows = Rows {
+    parts: ["SPARE", "LATER", "OTHER", "SOONER"].map(part => "{part},2026-09-01,3,10\n").join(""),
+    demand: """
+      LATER,2027-01-08,2027-01-13,7,
+      OTHER,2027-01-08,2027-01-11,9,
+      SOONER,2027-01-08,2027-01-12,5,
+      """,
+  }
+
+  expect_export(rows, "summary --part LATER --part SPARE --part SOONER", CommandResult {
+    exit_code: 1,
+    stdout: """
+      Part,Status,First short,By,Really short,In transit,Disputed,Changes,Warnings,Last agreed
+      SOONER,short,2027-01-12,5,2027-01-12,0,0,0,1,
+      LATER,short,2027-01-13,7,2027-01-13,0,0,0,1,
+      SPARE,no demand,,,,0,0,0,0,
+
+      """,
+  })
+}
+
 test "changed demand alone exits with 1" with scenarios {
   with_example(() => {
     write_file(
@@ -45,25 +147,7 @@ test "changed demand alone exits with 1" with scenarios {
   })
 }
 
-test "bad input is refused, with its place and no report" with scenarios {
-  with_example(() => {
-    expect run_command("none --as-of 2027-01-08")
-      == refused("none/parts.csv: no such file or folder")
-    expect run_command("in --as-of 2027-02-30").exit_code == 2
-
-    write_file("in/receipts.csv", "part,shipment,date,total\n\u{1b}NUT,N-1,2027-01-04,5")
-    expect run_command("in --as-of 2027-01-08")
-      == refused("receipts.csv, line 2: the part \"\u{fffd}NUT\" isn't in parts.csv")
-  })
-}
-
-test "resets in a file whose name has capitals aren't quietly left out" with scenarios {
-  with_example(() => {
-    write_file("in/Resets.csv", read_file("in/resets.csv") else panic("the example has it"))
-    main_host().edit_disk(disk => { _ = disk.files.swap_remove("in/resets.csv") })
-    expect run_command("in --as-of 2027-01-08") == refused("in/resets.csv: no such file or folder")
-  })
-}
+// The exported tables
 
 test "--csv prints one table for every part" with scenarios {
   with_example(() => {
@@ -88,23 +172,196 @@ test "--csv prints one table for every part" with scenarios {
   })
 }
 
-// Runs the command on a folder that has just these rows.
-fn expect_run(rows: Rows, options: Str, expected: CommandResult) {
-  scenarios.run(main, autostart: false, () => {
-    for sheet, text in rows.sheets().texts { write_file("in/{sheet.file_name()}", text) }
-    expect run_command("in --as-of 2027-01-08 {options}") == expected
+test "each difference is exported with its reason, in the supplier's order" with scenarios {
+  rows = Rows {
+    shipments: """
+      P,B,2026-12-07,200,
+      P,C,2026-12-08,300,
+      P,D,2026-12-09,400,
+      P,E,2026-12-10,500,
+      P,,2026-12-16,495,
+      P,F,2027-01-07,595,
+      """,
+    receipts: """
+      P,B,2026-12-10,190
+      P,C,2026-12-11,295
+      P,D,2026-12-14,395
+      P,D,2026-12-15,495
+      P,X,2026-12-16,502
+      P,,2026-12-17,499
+      """,
+  }.after_first_truck()
+
+  expect_export(rows, "differences", CommandResult {
+    exit_code: 0,
+    stdout: """
+      Part,Shipment,Date,Shipped,Received,Gap,Reason,Due
+      P,B,2026-12-07,100,90,10,counted short,
+      "P","C","2026-12-08","100","105","-5","counted over",""
+      "P","D","2026-12-09","100","200","-100","received more than once",""
+      "P","X","2026-12-16","0","7","-7","not in supplier's books",""
+      "P","","2026-12-17","0","-3","3","manufacturer's correction",""
+      P,E,2026-12-10,100,0,100,overdue,2026-12-14
+      "P","","2026-12-16","-5","0","-5","supplier's correction",""
+      P,F,2027-01-07,100,0,100,in transit,2027-01-11
+
+      """,
   })
 }
 
-fn expect_export(rows: Rows, choice: Str, expected: CommandResult) {
-  expect_run(rows, "--csv {choice}", expected)
+test "changes are exported to the end of the period, and count from the agreement" with scenarios {
+  rows = Rows {
+    demand: """
+      P,2027-01-04,2027-01-04,100,
+      P,2027-01-04,2027-01-14,200,
+      P,2027-01-04,2027-01-18,300,
+      P,2027-01-04,2027-01-19,400,
+      P,2027-01-08,2027-01-08,100,
+      P,2027-01-08,2027-01-12,200,
+      P,2027-01-08,2027-01-18,330,
+      P,2027-01-08,2027-01-19,500,
+      """,
+  }.after_first_truck()
+
+  expect_export(rows, "changes", CommandResult {
+    exit_code: 1,
+    stdout: """
+      Part,Issued,Date,Change,Total was,Total is
+      "P","2027-01-08","2027-01-12","+100","0","100"
+      "P","2027-01-08","2027-01-14","-100","100","100"
+      "P","2027-01-08","2027-01-18","+30","200","230"
+
+      """,
+  })
 }
 
-fn expect_summary(rows: Rows, exit_code: u8, line: Str) {
-  header =
-    "Part,Status,First short,By,Really short,In transit,Disputed,Changes,Warnings,Last agreed"
-  expect_export(rows, "summary", CommandResult { exit_code, stdout: "{header}\n{line}\n" })
+test "both schedules count from the last agreement, whatever each side has reset" with scenarios {
+  rows = Rows {
+    parts: usual_terms,
+    shipments: "P,A,2026-09-21,1000,\nP,B,2026-12-14,200,\nP,C,2027-01-07,300,",
+    receipts: "P,A,2026-09-24,1000\nP,B,2026-12-17,1200",
+    demand: """
+      P,2027-01-08,2027-01-12,80,
+      P,2027-01-08,2027-01-14,250,
+      P,2027-01-08,2027-01-21,400,
+      """,
+    promises: "P,2027-01-04,2027-W02,450,\nP,2027-01-04,2027-W03,550,",
+    resets: "supplier,2026-09-30,P,,\nmanufacturer,2026-12-31,P,,",
+    calendar: "2027-01-15,no",
+  }
+
+  expect_export(rows, "schedules", CommandResult {
+    exit_code: 1,
+    stdout: """
+      Part,Date,Required,Promised,Expected,Balance
+      P,2027-01-08,,,0,
+      P,2027-01-11,,,100,
+      P,2027-01-12,80,,100,20
+      P,2027-01-14,250,250,250,0
+      "P","2027-01-21","400","250","250","-150"
+      "P","2027-01-22","400","350","350","-50"
+
+      """,
+  })
 }
+
+// Bad input
+
+test "bad input is refused, with its place and no report" with scenarios {
+  with_example(() => {
+    expect run_command("none --as-of 2027-01-08")
+      == refused("none/parts.csv: no such file or folder")
+    expect run_command("in --as-of 2027-02-30").exit_code == 2
+
+    write_file("in/receipts.csv", "part,shipment,date,total\n\u{1b}NUT,N-1,2027-01-04,5")
+    expect run_command("in --as-of 2027-01-08")
+      == refused("receipts.csv, line 2: the part \"\u{fffd}NUT\" isn't in parts.csv")
+  })
+}
+
+test "resets in a file whose name has capitals aren't quietly left out" with scenarios {
+  with_example(() => {
+    write_file("in/Resets.csv", read_file("in/resets.csv") else panic("the example has it"))
+    main_host().edit_disk(disk => { _ = disk.files.swap_remove("in/resets.csv") })
+    expect run_command("in --as-of 2027-01-08") == refused("in/resets.csv: no such file or folder")
+  })
+}
+
+test "a pack of 0 is refused, with its place" with scenarios {
+  rows = Rows { demand: "P,2027-01-08,2027-01-14,150," }.after_first_truck().with_terms(pack: "0")
+
+  expect_export(rows, "plan", refused("parts.csv, line 2: pack: must be a whole number from 1"))
+}
+
+test "a max_packs of 0 is refused, with its place" with scenarios {
+  rows =
+    Rows { demand: "P,2027-01-08,2027-01-21,220," }.after_first_truck().with_terms(max_packs: "0")
+
+  message = "parts.csv, line 2: max_packs: must be a whole number from 1"
+  expect_export(rows, "plan", refused(message))
+}
+
+test "a reset with a negative amount is refused, with its place" with scenarios {
+  rows = Rows {
+    demand: "P,2027-01-08,2027-01-12,200,",
+    resets: "manufacturer,2026-12-31,P,-100,",
+  }.after_first_truck()
+
+  expect_export(rows, "summary", refused("resets.csv, line 2: amount: can't be negative"))
+}
+
+// Releases and year ends
+
+test "a release from before the agreed date is refused until it has counted_on" with scenarios {
+  rows = Rows {
+    parts: "P,2027-01-01,3,10",
+    demand: "P,2027-01-01,2027-01-15,100,",
+    promises: "P,2026-12-31,2027-W02,5000,",
+  }
+
+  expect_export(
+    rows,
+    "summary",
+    refused(
+      "promises.csv, line 2: 2026-12-31 is before the agreed date, so this may be in an older count; give the total as counted from since, 2027-01-01, and put that date under counted_on"
+    ),
+  )
+  expect_summary(
+    Rows { ..rows, promises: "P,2026-12-31,2027-W02,60,2027-01-01" },
+    1,
+    "P,short,2027-01-15,40,2027-01-15,0,0,0,0,",
+  )
+}
+
+test "a release that runs past a year end needs that reset's amount afterward too" with scenarios {
+  rows = Rows {
+    parts: usual_terms,
+    shipments: "P,A,2026-12-01,950,\nP,B,2027-01-04,1050,",
+    receipts: "P,A,2026-12-04,950\nP,B,2027-01-07,100",
+    demand: "P,2026-12-21,2026-12-30,1000,\nP,2026-12-21,2027-01-15,100,2027-01-01",
+    resets: "manufacturer,2026-12-31,P,,",
+  }
+
+  message = "demand.csv, line 3: the reset on 2026-12-31 needs an amount in resets.csv"
+  expect_export(rows, "summary", refused(message))
+  expect_summary(
+    Rows { ..rows, resets: "manufacturer,2026-12-31,P,,1000" },
+    1,
+    "P,short,2027-01-15,50,2027-01-15,0,0,0,1,B",
+  )
+}
+
+test "a reset for every part needs no amount if it's from before the agreed date" with scenarios {
+  rows = Rows {
+    parts: "P,2027-01-01,3,10",
+    demand: "P,2026-12-21,2027-01-15,100,2027-01-01",
+    resets: "manufacturer,2026-12-31,,,",
+  }
+
+  expect_summary(rows, 1, "P,short,2027-01-15,100,2027-01-15,0,0,0,1,")
+}
+
+// Agreements and disputes
 
 fn three_trucks_in_december(receipts: Str) -> Rows {
   Rows {
@@ -147,7 +404,56 @@ test "a wrong number from before any truck in transit left is settled" with scen
   expect_summary(unknown_receipt_on("2027-01-04"), 0, "P,covered,,,,100,0,0,0,B")
 }
 
-test "an overdue truck and a receipt that's too early are warned of last" with scenarios {
+test "a correction doesn't become a return when its truck is booked again" with scenarios {
+  later = each("P,B,2026-12-22,300\nP,,2026-12-23,200", "P,B,2026-12-22,200")
+  rows = Rows {
+    shipments: "P,B,2026-12-14,200,",
+    receipts: "P,B,2026-12-17,200\nP,B,2026-12-18,300\nP,,2026-12-21,200\n{later}",
+    demand: "P,2027-01-08,2027-01-15,200,",
+  }.after_first_truck()
+
+  expect_summary(rows, 0, "P,covered,,,,0,0,0,0,A")
+  expect shipping.plan(rows.assessment()).is_empty()
+}
+
+test "an old surplus may be a truck in transit, once it gets any new receipt" with scenarios {
+  rows = Rows {
+    shipments: "P,B,2026-12-14,200,\nP,C,2027-01-07,300,",
+    receipts: """
+      P,B,2026-12-17,200
+      P,B,2026-12-18,300
+      P,,2026-12-21,200
+      P,B,2027-01-08,200
+      """,
+    demand: "P,2027-01-08,2027-01-15,300,",
+  }.after_first_truck()
+
+  expect_summary(rows, 1, "P,disputed,2027-01-15,100,,100,0,0,2,A")
+}
+
+// Cancellations
+
+// B's 100 are entered on 2027-01-07, and the supplier's next row takes them off.
+fn taken_off_at_once(demand: Str) -> Rows {
+  Rows { shipments: "P,B,2027-01-07,200,\nP,,2027-01-07,100,", demand }.after_first_truck()
+}
+
+test "a canceled truck isn't coming, and takes nothing off what has arrived" with scenarios {
+  rows = taken_off_at_once("P,2027-01-08,2027-01-08,100,\nP,2027-01-08,2027-01-21,200,")
+  expect_summary(rows, 1, "P,short,2027-01-21,100,2027-01-21,0,0,0,2,A")
+  expect_plan(rows, 1, "P,2027-01-18,normal,100,200,2027-01-21,2027-01-21,100")
+}
+
+test "a return that both sides booked cancels no truck" with scenarios {
+  var rows = taken_off_at_once("P,2027-01-08,2027-01-11,100,")
+  rows.receipts.add("\nP,,2027-01-06,0")
+  expect_summary(rows, 0, "P,covered,,,,100,0,0,0,A")
+}
+
+// Warnings
+
+test "promises are warned of before overdue trucks, and those before early receipts"
+    with scenarios {
   rows = Rows {
     shipments: "P,A,2026-12-01,100,\nP,B,2027-01-04,200,\nP,C,2027-01-07,300,2027-01-08",
     receipts: "P,A,2026-11-30,100\nP,C,2027-01-06,200",
@@ -176,48 +482,40 @@ test "warnings about shipments change neither the status nor the exit code" with
   expect_summary(rows, 0, "P,covered,,,,0,100,0,2,")
 }
 
-test "a release from before the agreed date is refused until it has counted_on" with scenarios {
+test "a promise that closed days make too late is warned of" with scenarios {
   rows = Rows {
-    parts: "P,2027-01-01,3,10",
-    demand: "P,2027-01-01,2027-01-15,100,",
-    promises: "P,2026-12-31,2027-W02,5000,",
-  }
+    demand: "P,2027-01-08,2027-01-15,200,",
+    promises: "P,2027-01-04,2027-W02,200,",
+    calendar: "2027-01-08,no\n2027-01-11,no\n2027-01-12,no",
+  }.after_first_truck()
 
-  expect_export(
+  expect_only_warning(
     rows,
-    "summary",
-    refused(
-      "promises.csv, line 2: 2026-12-31 is before the agreed date, so this may be in an older count; give the total as counted from since, 2027-01-01, and put that date under counted_on"
-    ),
-  )
-  expect_summary(
-    Rows { ..rows, promises: "P,2026-12-31,2027-W02,60,2027-01-01" },
-    1,
-    "P,short,2027-01-15,40,2027-01-15,0,0,0,0,",
+    "The forecast counts on 100 promised by 2027-01-15, but pickups can bring only 0 by then.",
   )
 }
 
-test "a reset with a negative amount is refused, with its place" with scenarios {
+test "the first promise that the trucks can't carry is warned of" with scenarios {
   rows = Rows {
-    shipments: "P,A,2026-12-01,100,",
-    receipts: "P,A,2026-12-04,100",
-    demand: "P,2027-01-08,2027-01-12,200,",
-    resets: "manufacturer,2026-12-31,P,-100,",
-  }
+    demand: "P,2027-01-08,2027-01-22,1100,",
+    promises: """
+      P,2027-01-04,2027-W02,130,
+      P,2027-01-04,2027-W03,1100,
+      P,2027-01-04,2027-W04,1200,
+      """,
+  }.after_first_truck().with_terms(pack: "10", max_packs: "1")
 
-  expect_export(rows, "summary", refused("resets.csv, line 2: amount: can't be negative"))
+  expect_only_warning(
+    rows,
+    "The forecast counts on 1000 promised by 2027-01-22, but pickups can bring only 80 by then.",
+  )
 }
 
-fn expect_plan(rows: Rows, exit_code: u8, lines: Str) {
-  header = "Part,Ship on,Freight,Quantity,Supplier total,Needed,Really needed,Not promised"
-  expect_export(rows, "plan", CommandResult { exit_code, stdout: "{header}\n{lines}\n" })
-}
+// The shipping plan
 
 test "the plan ships each piece on the last day that's in time" with scenarios {
   rows = Rows {
-    parts: "P,2026-09-01,3,10",
-    shipments: "P,A,2026-12-01,100,\nP,B,2027-01-07,200,",
-    receipts: "P,A,2026-12-04,100",
+    shipments: "P,B,2027-01-07,200,",
     demand: """
       P,2027-01-08,2027-01-11,200,
       P,2027-01-08,2027-01-12,250,
@@ -226,7 +524,7 @@ test "the plan ships each piece on the last day that's in time" with scenarios {
       P,2027-01-08,2027-01-18,400,
       """,
     promises: "P,2027-01-04,2027-W02,380,",
-  }
+  }.after_first_truck()
 
   expect_plan(rows, 1, """
     P,2027-01-08,normal,100,300,2027-01-12,2027-01-12,100
@@ -237,10 +535,6 @@ test "the plan ships each piece on the last day that's in time" with scenarios {
 
 test "the plan asks for whole packs" with scenarios {
   rows = Rows {
-    part_columns: "part,since,transit_days,no_change_days,pack",
-    parts: "P,2026-09-01,3,10,48",
-    shipments: "P,A,2026-12-01,100,",
-    receipts: "P,A,2026-12-04,100",
     demand: """
       P,2027-01-08,2027-01-14,150,
       P,2027-01-08,2027-01-15,190,
@@ -248,7 +542,7 @@ test "the plan asks for whole packs" with scenarios {
       P,2027-01-08,2027-01-19,197,
       """,
     promises: "P,2027-01-04,2027-W02,300,",
-  }
+  }.after_first_truck().with_terms(pack: "48")
 
   expect_plan(rows, 1, """
     P,2027-01-11,normal,96,196,2027-01-14,2027-01-14,96
@@ -258,12 +552,9 @@ test "the plan asks for whole packs" with scenarios {
 
 test "a covered part can have an express row" with scenarios {
   rows = Rows {
-    parts: "P,2026-09-01,3,10",
-    shipments: "P,A,2026-12-01,100,",
-    receipts: "P,A,2026-12-04,100",
     demand: "P,2027-01-08,2027-01-08,600,\nP,2027-01-08,2027-01-11,700,",
     promises: "P,2027-01-04,2027-W01,700,",
-  }
+  }.after_first_truck()
 
   expect_plan(rows, 0, """
     P,2027-01-08,express,500,600,2027-01-08,2027-01-08,0
@@ -273,15 +564,14 @@ test "a covered part can have an express row" with scenarios {
 
 test "the plan covers a dispute, and says when each row is really needed" with scenarios {
   rows = Rows {
-    parts: "P,2026-09-01,3,10",
-    shipments: "P,A,2026-12-01,100,\nP,B,2026-12-14,200,",
-    receipts: "P,A,2026-12-04,100\nP,B,2026-12-17,170",
+    shipments: "P,B,2026-12-14,200,",
+    receipts: "P,B,2026-12-17,170",
     demand: """
       P,2027-01-08,2027-01-12,190,
       P,2027-01-08,2027-01-14,250,
       P,2027-01-08,2027-01-18,270,
       """,
-  }
+  }.after_first_truck()
 
   expect_plan(rows, 1, """
     P,2027-01-08,normal,20,220,2027-01-12,2027-01-14,20
@@ -292,7 +582,7 @@ test "the plan covers a dispute, and says when each row is really needed" with s
 
 test "the plan's totals follow the supplier's past and coming resets" with scenarios {
   rows = Rows {
-    parts: "P,2026-09-01,3,10",
+    parts: usual_terms,
     shipments: "P,A,2026-09-21,1000,\nP,B,2026-12-14,200,",
     receipts: "P,A,2026-09-24,1000\nP,B,2026-12-17,1200",
     demand: """
@@ -317,10 +607,6 @@ test "the plan's totals follow the supplier's past and coming resets" with scena
 
 test "the plan keeps to pickup days and working days" with scenarios {
   rows = Rows {
-    part_columns: "part,since,transit_days,no_change_days,pack,pickup_days",
-    parts: "P,2026-09-01,3,10,,tuesday thursday",
-    shipments: "P,A,2026-12-01,100,",
-    receipts: "P,A,2026-12-04,100",
     demand: """
       P,2027-01-08,2027-01-12,110,
       P,2027-01-08,2027-01-14,130,
@@ -330,7 +616,7 @@ test "the plan keeps to pickup days and working days" with scenarios {
       P,2027-01-08,2027-01-25,250,
       """,
     calendar: "2027-01-14,no\n2027-01-22,no",
-  }
+  }.after_first_truck().with_terms(pickup_days: "tuesday thursday")
 
   expect_plan(rows, 1, """
     P,2027-01-08,express,30,130,2027-01-12,2027-01-12,30
@@ -341,9 +627,7 @@ test "the plan keeps to pickup days and working days" with scenarios {
 
 test "the plan bridges the gap before a truck in transit is due" with scenarios {
   rows = Rows {
-    parts: "P,2026-09-01,3,10",
-    shipments: "P,A,2026-12-01,100,\nP,B,2027-01-07,600,2027-01-18",
-    receipts: "P,A,2026-12-04,100",
+    shipments: "P,B,2027-01-07,600,2027-01-18",
     demand: """
       P,2027-01-08,2027-01-14,160,
       P,2027-01-08,2027-01-18,500,
@@ -351,7 +635,7 @@ test "the plan bridges the gap before a truck in transit is due" with scenarios 
       P,2027-01-08,2027-01-25,700,
       """,
     promises: "P,2027-01-04,2027-W02,600,",
-  }
+  }.after_first_truck()
 
   expect_plan(rows, 1, """
     P,2027-01-11,normal,60,660,2027-01-14,2027-01-14,60
@@ -359,26 +643,11 @@ test "the plan bridges the gap before a truck in transit is due" with scenarios 
     """)
 }
 
-test "a pack of 0 is refused, with its place" with scenarios {
-  rows = Rows {
-    part_columns: "part,since,transit_days,no_change_days,pack",
-    parts: "P,2026-09-01,3,10,0",
-    shipments: "P,A,2026-12-01,100,",
-    receipts: "P,A,2026-12-04,100",
-    demand: "P,2027-01-08,2027-01-14,150,",
-  }
-
-  expect_export(rows, "plan", refused("parts.csv, line 2: pack: must be a whole number from 1"))
-}
+// The plan's truck limit
 
 test "packs that don't fit leave on the pickups before" with scenarios {
-  rows = Rows {
-    part_columns: "part,since,transit_days,no_change_days,pack,max_packs",
-    parts: "P,2026-09-01,3,10,10,5",
-    shipments: "P,A,2026-12-01,100,",
-    receipts: "P,A,2026-12-04,100",
-    demand: "P,2027-01-08,2027-01-21,220,",
-  }
+  rows = Rows { demand: "P,2027-01-08,2027-01-21,220," }.after_first_truck()
+    .with_terms(pack: "10", max_packs: "5")
 
   expect_plan(rows, 1, """
     P,2027-01-14,normal,20,120,2027-01-21,2027-01-21,20
@@ -389,13 +658,9 @@ test "packs that don't fit leave on the pickups before" with scenarios {
 
 test "packs that move back can make another pickup too full" with scenarios {
   rows = Rows {
-    part_columns: "part,since,transit_days,no_change_days,max_packs",
-    parts: "P,2026-09-01,3,10,100",
-    shipments: "P,A,2026-12-01,100,",
-    receipts: "P,A,2026-12-04,100",
     demand: "P,2027-01-08,2027-01-21,190,\nP,2027-01-08,2027-01-22,330,",
     promises: "P,2027-01-04,2027-W02,200,",
-  }
+  }.after_first_truck().with_terms(max_packs: "100")
 
   expect_plan(rows, 1, """
     P,2027-01-15,normal,30,130,2027-01-21,2027-01-21,0
@@ -406,14 +671,10 @@ test "packs that move back can make another pickup too full" with scenarios {
 
 test "packs move back by pickup days, past a holiday" with scenarios {
   rows = Rows {
-    part_columns: "part,since,transit_days,no_change_days,pack,pickup_days,max_packs",
-    parts: "P,2026-09-01,3,10,48,tuesday thursday,2",
-    shipments: "P,A,2026-12-01,100,",
-    receipts: "P,A,2026-12-04,100",
     demand: "P,2027-01-08,2027-01-29,300,",
     promises: "P,2027-01-04,2027-W02,300,",
     calendar: "2027-01-21,no",
-  }
+  }.after_first_truck().with_terms(pack: "48", pickup_days: "tuesday thursday", max_packs: "2")
 
   expect_plan(rows, 0, """
     P,2027-01-14,normal,48,148,2027-01-29,2027-01-29,0
@@ -424,13 +685,11 @@ test "packs move back by pickup days, past a holiday" with scenarios {
 
 test "a spread plan's totals and dates are those of its own rows" with scenarios {
   rows = Rows {
-    part_columns: "part,since,transit_days,no_change_days,max_packs",
-    parts: "P,2026-09-01,3,10,25",
-    shipments: "P,A,2026-12-01,100,\nP,B,2026-12-14,200,",
-    receipts: "P,A,2026-12-04,100\nP,B,2026-12-17,170",
+    shipments: "P,B,2026-12-14,200,",
+    receipts: "P,B,2026-12-17,170",
     demand: "P,2027-01-08,2027-01-21,240,",
     resets: "supplier,2027-01-15,P,,",
-  }
+  }.after_first_truck().with_terms(max_packs: "25")
 
   expect_plan(rows, 1, """
     P,2027-01-14,normal,20,220,2027-01-21,2027-01-21,20
@@ -441,13 +700,9 @@ test "a spread plan's totals and dates are those of its own rows" with scenarios
 
 test "a pickup that's exactly full stays as it is" with scenarios {
   rows = Rows {
-    part_columns: "part,since,transit_days,no_change_days,pack,max_packs",
-    parts: "P,2026-09-01,3,10,48,2",
-    shipments: "P,A,2026-12-01,100,",
-    receipts: "P,A,2026-12-04,100",
     demand: "P,2027-01-08,2027-01-14,150,\nP,2027-01-08,2027-01-15,190,\nP,2027-01-08,2027-01-18,196,\nP,2027-01-08,2027-01-19,197,",
     promises: "P,2027-01-04,2027-W02,300,",
-  }
+  }.after_first_truck().with_terms(pack: "48", max_packs: "2")
 
   expect_plan(rows, 1, """
     P,2027-01-11,normal,96,196,2027-01-14,2027-01-14,96
@@ -456,39 +711,15 @@ test "a pickup that's exactly full stays as it is" with scenarios {
 }
 
 test "a blank max_packs is no limit" with scenarios {
-  rows = Rows {
-    part_columns: "part,since,transit_days,no_change_days,pack,max_packs",
-    parts: "P,2026-09-01,3,10,10,",
-    shipments: "P,A,2026-12-01,100,",
-    receipts: "P,A,2026-12-04,100",
-    demand: "P,2027-01-08,2027-01-21,220,",
-  }
+  rows = Rows { demand: "P,2027-01-08,2027-01-21,220," }.after_first_truck().with_terms(pack: "10")
 
   expect_plan(rows, 1, "P,2027-01-18,normal,120,220,2027-01-21,2027-01-21,120")
 }
 
-test "a max_packs of 0 is refused, with its place" with scenarios {
-  rows = Rows {
-    part_columns: "part,since,transit_days,no_change_days,max_packs",
-    parts: "P,2026-09-01,3,10,0",
-    shipments: "P,A,2026-12-01,100,",
-    receipts: "P,A,2026-12-04,100",
-    demand: "P,2027-01-08,2027-01-21,220,",
-  }
-
-  message = "parts.csv, line 2: max_packs: must be a whole number from 1"
-  expect_export(rows, "plan", refused(message))
-}
-
 // A truck holds 50, and B took the supplier's total from 100 to `total` today.
 fn shipped_today(total: Int, demand: Str) -> Rows {
-  Rows {
-    part_columns: "part,since,transit_days,no_change_days,pack,max_packs",
-    parts: "P,2026-09-01,3,10,10,5",
-    shipments: "P,A,2026-12-01,100,\nP,B,2027-01-08,{total},",
-    receipts: "P,A,2026-12-04,100",
-    demand,
-  }
+  Rows { shipments: "P,B,2027-01-08,{total},", demand }.after_first_truck()
+    .with_terms(pack: "10", max_packs: "5")
 }
 
 test "a truck that has left full today isn't filled again" with scenarios {
@@ -505,290 +736,8 @@ test "what has left today takes room in whole packs, and only today" with scenar
     """)
 }
 
-fn expect_only_warning(rows: Rows, warning: Str) {
-  stdout = "Part,Warning\nP,\"{warning}\"\n"
-  expect_export(rows, "warnings", CommandResult { exit_code: 0, stdout })
-}
-
-test "a promise that closed days make too late is warned of" with scenarios {
-  rows = Rows {
-    parts: "P,2026-09-01,3,10",
-    shipments: "P,A,2026-12-01,100,",
-    receipts: "P,A,2026-12-04,100",
-    demand: "P,2027-01-08,2027-01-15,200,",
-    promises: "P,2027-01-04,2027-W02,200,",
-    calendar: "2027-01-08,no\n2027-01-11,no\n2027-01-12,no",
-  }
-
-  expect_only_warning(
-    rows,
-    "The forecast counts on 100 promised by 2027-01-15, but pickups can bring only 0 by then.",
-  )
-}
-
-test "the first promise that the trucks can't carry is warned of" with scenarios {
-  rows = Rows {
-    part_columns: "part,since,transit_days,no_change_days,pack,max_packs",
-    parts: "P,2026-09-01,3,10,10,1",
-    shipments: "P,A,2026-12-01,100,",
-    receipts: "P,A,2026-12-04,100",
-    demand: "P,2027-01-08,2027-01-22,1100,",
-    promises: """
-      P,2027-01-04,2027-W02,130,
-      P,2027-01-04,2027-W03,1100,
-      P,2027-01-04,2027-W04,1200,
-      """,
-  }
-
-  expect_only_warning(
-    rows,
-    "The forecast counts on 1000 promised by 2027-01-22, but pickups can bring only 80 by then.",
-  )
-}
-
-test "a release that runs past a year end needs that reset's amount afterward too" with scenarios {
-  rows = Rows {
-    parts: "P,2026-09-01,3,10",
-    shipments: "P,A,2026-12-01,950,\nP,B,2027-01-04,1050,",
-    receipts: "P,A,2026-12-04,950\nP,B,2027-01-07,100",
-    demand: "P,2026-12-21,2026-12-30,1000,\nP,2026-12-21,2027-01-15,100,2027-01-01",
-    resets: "manufacturer,2026-12-31,P,,",
-  }
-
-  message = "demand.csv, line 3: the reset on 2026-12-31 needs an amount in resets.csv"
-  expect_export(rows, "summary", refused(message))
-  expect_summary(
-    Rows { ..rows, resets: "manufacturer,2026-12-31,P,,1000" },
-    1,
-    "P,short,2027-01-15,50,2027-01-15,0,0,0,1,B",
-  )
-}
-
-// B's 100 are entered on 2027-01-07, and the supplier's next row takes them off.
-fn taken_off_at_once(demand: Str) -> Rows {
-  Rows {
-    parts: "P,2026-09-01,3,10",
-    shipments: "P,A,2026-12-01,100,\nP,B,2027-01-07,200,\nP,,2027-01-07,100,",
-    receipts: "P,A,2026-12-04,100",
-    demand,
-  }
-}
-
-test "a canceled truck isn't coming, and takes nothing off what has arrived" with scenarios {
-  rows = taken_off_at_once("P,2027-01-08,2027-01-08,100,\nP,2027-01-08,2027-01-21,200,")
-  expect_summary(rows, 1, "P,short,2027-01-21,100,2027-01-21,0,0,0,2,A")
-  expect_plan(rows, 1, "P,2027-01-18,normal,100,200,2027-01-21,2027-01-21,100")
-}
-
-test "a return that both sides booked cancels no truck" with scenarios {
-  var rows = taken_off_at_once("P,2027-01-08,2027-01-11,100,")
-  rows.receipts.add("\nP,,2027-01-06,0")
-  expect_summary(rows, 0, "P,covered,,,,100,0,0,0,A")
-}
-
-test "a correction doesn't become a return when its truck is booked again" with scenarios {
-  later = each("P,B,2026-12-22,300\nP,,2026-12-23,200", "P,B,2026-12-22,200")
-  rows = Rows {
-    parts: "P,2026-09-01,3,10",
-    shipments: "P,A,2026-12-01,100,\nP,B,2026-12-14,200,",
-    receipts: "P,A,2026-12-04,100\nP,B,2026-12-17,200\nP,B,2026-12-18,300\nP,,2026-12-21,200\n{later}",
-    demand: "P,2027-01-08,2027-01-15,200,",
-  }
-
-  expect_summary(rows, 0, "P,covered,,,,0,0,0,0,A")
-  expect shipping.plan(rows.assessment()).is_empty()
-}
-
-test "each difference is exported with its reason, in the supplier's order" with scenarios {
-  rows = Rows {
-    parts: "P,2026-09-01,3,10",
-    shipments: """
-      P,A,2026-12-01,100,
-      P,B,2026-12-07,200,
-      P,C,2026-12-08,300,
-      P,D,2026-12-09,400,
-      P,E,2026-12-10,500,
-      P,,2026-12-16,495,
-      P,F,2027-01-07,595,
-      """,
-    receipts: """
-      P,A,2026-12-04,100
-      P,B,2026-12-10,190
-      P,C,2026-12-11,295
-      P,D,2026-12-14,395
-      P,D,2026-12-15,495
-      P,X,2026-12-16,502
-      P,,2026-12-17,499
-      """,
-  }
-
-  expect_export(rows, "differences", CommandResult {
-    exit_code: 0,
-    stdout: """
-      Part,Shipment,Date,Shipped,Received,Gap,Reason,Due
-      P,B,2026-12-07,100,90,10,counted short,
-      "P","C","2026-12-08","100","105","-5","counted over",""
-      "P","D","2026-12-09","100","200","-100","received more than once",""
-      "P","X","2026-12-16","0","7","-7","not in supplier's books",""
-      "P","","2026-12-17","0","-3","3","manufacturer's correction",""
-      P,E,2026-12-10,100,0,100,overdue,2026-12-14
-      "P","","2026-12-16","-5","0","-5","supplier's correction",""
-      P,F,2027-01-07,100,0,100,in transit,2027-01-11
-
-      """,
-  })
-}
-
-test "changes are exported to the end of the period, and count from the agreement" with scenarios {
-  rows = Rows {
-    parts: "P,2026-09-01,3,10",
-    shipments: "P,A,2026-12-01,100,",
-    receipts: "P,A,2026-12-04,100",
-    demand: """
-      P,2027-01-04,2027-01-04,100,
-      P,2027-01-04,2027-01-14,200,
-      P,2027-01-04,2027-01-18,300,
-      P,2027-01-04,2027-01-19,400,
-      P,2027-01-08,2027-01-08,100,
-      P,2027-01-08,2027-01-12,200,
-      P,2027-01-08,2027-01-18,330,
-      P,2027-01-08,2027-01-19,500,
-      """,
-  }
-
-  expect_export(rows, "changes", CommandResult {
-    exit_code: 1,
-    stdout: """
-      Part,Issued,Date,Change,Total was,Total is
-      "P","2027-01-08","2027-01-12","+100","0","100"
-      "P","2027-01-08","2027-01-14","-100","100","100"
-      "P","2027-01-08","2027-01-18","+30","200","230"
-
-      """,
-  })
-}
-
-test "both schedules count from the last agreement, whatever each side has reset" with scenarios {
-  rows = Rows {
-    parts: "P,2026-09-01,3,10",
-    shipments: "P,A,2026-09-21,1000,\nP,B,2026-12-14,200,\nP,C,2027-01-07,300,",
-    receipts: "P,A,2026-09-24,1000\nP,B,2026-12-17,1200",
-    demand: """
-      P,2027-01-08,2027-01-12,80,
-      P,2027-01-08,2027-01-14,250,
-      P,2027-01-08,2027-01-21,400,
-      """,
-    promises: "P,2027-01-04,2027-W02,450,\nP,2027-01-04,2027-W03,550,",
-    resets: "supplier,2026-09-30,P,,\nmanufacturer,2026-12-31,P,,",
-    calendar: "2027-01-15,no",
-  }
-
-  expect_export(rows, "schedules", CommandResult {
-    exit_code: 1,
-    stdout: """
-      Part,Date,Required,Promised,Expected,Balance
-      P,2027-01-08,,,0,
-      P,2027-01-11,,,100,
-      P,2027-01-12,80,,100,20
-      P,2027-01-14,250,250,250,0
-      "P","2027-01-21","400","250","250","-150"
-      "P","2027-01-22","400","350","350","-50"
-
-      """,
-  })
-}
-
-test "--part can be repeated, and the soonest shortage still comes first" with scenarios {
-  rows = Rows {
-    parts: ["SPARE", "LATER", "OTHER", "SOONER"].map(part => "{part},2026-09-01,3,10\n").join(""),
-    demand: """
-      LATER,2027-01-08,2027-01-13,7,
-      OTHER,2027-01-08,2027-01-11,9,
-      SOONER,2027-01-08,2027-01-12,5,
-      """,
-  }
-
-  expect_export(rows, "summary --part LATER --part SPARE --part SOONER", CommandResult {
-    exit_code: 1,
-    stdout: """
-      Part,Status,First short,By,Really short,In transit,Disputed,Changes,Warnings,Last agreed
-      SOONER,short,2027-01-12,5,2027-01-12,0,0,0,1,
-      LATER,short,2027-01-13,7,2027-01-13,0,0,0,1,
-      SPARE,no demand,,,,0,0,0,0,
-
-      """,
-  })
-}
-
-test "a reset for every part needs no amount if it's from before the agreed date" with scenarios {
-  rows = Rows {
-    parts: "P,2027-01-01,3,10",
-    demand: "P,2026-12-21,2027-01-15,100,2027-01-01",
-    resets: "manufacturer,2026-12-31,,,",
-  }
-
-  expect_summary(rows, 1, "P,short,2027-01-15,100,2027-01-15,0,0,0,1,")
-}
-
-test "an old surplus may be a truck in transit, once it gets any new receipt" with scenarios {
-  rows = Rows {
-    parts: "P,2026-09-01,3,10",
-    shipments: "P,A,2026-12-01,100,\nP,B,2026-12-14,200,\nP,C,2027-01-07,300,",
-    receipts: """
-      P,A,2026-12-04,100
-      P,B,2026-12-17,200
-      P,B,2026-12-18,300
-      P,,2026-12-21,200
-      P,B,2027-01-08,200
-      """,
-    demand: "P,2027-01-08,2027-01-15,300,",
-  }
-
-  expect_summary(rows, 1, "P,disputed,2027-01-15,100,,100,0,0,2,A")
-}
-
 test "a truck that's canceled today takes no room on today's pickup" with scenarios {
   var rows = shipped_today(150, "P,2027-01-08,2027-01-11,150,")
   rows.shipments.add("\nP,,2027-01-08,100,")
   expect_plan(rows, 1, "P,2027-01-08,normal,50,150,2027-01-11,2027-01-11,50")
-}
-
-test "the report warns of a canceled truck, and leaves out the empty tables" with scenarios {
-  rows = Rows {
-    parts: "P,2026-09-01,3,10",
-    shipments: "P,A,2026-12-01,100,\nP,B,2027-01-07,150,\nP,,2027-01-07,100,",
-    receipts: "P,A,2026-12-04,100",
-    demand: "P,2027-01-08,2027-01-15,60,",
-    promises: "P,2027-01-04,2027-W02,180,",
-    resets: "manufacturer,2026-12-31,P,,",
-  }
-
-  expect_run(rows, "", CommandResult {
-    exit_code: 0,
-    stdout: """
-      As of 2027-01-08
-
-      Part  Status   First short  By  Really short  In transit  Disputed  Changes  Warnings  Last agreed
-      P     covered                                          0         0        0         1  A
-
-      == P ==
-      Covered to the end of the manufacturer's schedule, 2027-01-15.
-      Last agreed at shipment A of 2026-12-01, on a total of 100.
-      Warning: Shipment B is taken as canceled.
-
-      Totals                 Own count  Resets  Since 2026-09-01  Since last agreed
-      Supplier shipped             100       0               100                  0
-      Manufacturer received          0     100               100                  0
-
-      Schedules, counted from the last agreement:
-      Date        Required  Promised  Expected  Balance
-      2027-01-08                             0
-      2027-01-15        60        80        80       20
-
-      Shipping plan:
-      Ship on     Freight  Quantity  Supplier total  Needed      Really needed  Not promised
-      2027-01-12  normal         60             160  2027-01-15  2027-01-15                0
-
-      """,
-  })
 }

@@ -178,6 +178,22 @@ test "with no pack or pickup days, single pieces leave on any day" {
   expect loaded.pack == 1 and loaded.pickup_days.chosen == [true; 7]
 }
 
+test "each optional column of parts.csv may be left out by itself" {
+  given = [("pack", "48"), ("pickup_days", "sunday"), ("max_packs", "5")]
+  is_given = [each(false, true), each(false, true), each(false, true)]
+  var rows = Rows {}
+  for at, (column, cell) in given {
+    if not is_given[at] { continue }
+    rows.part_columns.add(",{column}")
+    rows.parts.add(",{cell}")
+  }
+
+  loaded = part(rows)
+  expect loaded.pack == if is_given[0] { 48 } else { 1 }
+  expect loaded.pickup_days.chosen[..].count(day => day) == if is_given[1] { 1 } else { 7 }
+  expect loaded.max_packs == if is_given[2] { 5 } else { none }
+}
+
 test "pickup days may be in any case and order" {
   loaded = part(Rows {}.with_terms("48", each("tuesday sunday", " SUNDAY  Tuesday sunday")))
   expect loaded.pack == 48
