@@ -21,10 +21,11 @@ fn section(assessment: Assessment) -> Text {
   }
 
   text.add("\n{tables.totals(assessment).aligned()}")
-  text.add(titled("Differences since the last agreement", tables.differences(assessment)))
-  text.add(titled("Demand changed inside the no-change period", tables.changes(assessment)))
-  text.add(titled("Schedules, counted from the last agreement", tables.schedules(assessment)))
-  text.add(titled("Shipping plan", tables.plan(assessment)))
+  scope = tables.Scope.one(assessment)
+  text.add(titled("Differences since the last agreement", tables.differences(scope)))
+  text.add(titled("Demand changed inside the no-change period", tables.changes(scope)))
+  text.add(titled("Schedules, counted from the last agreement", tables.schedules(scope)))
+  text.add(titled("Shipping plan", tables.plan(scope)))
   text
 }
 

@@ -1,4 +1,4 @@
-// The tables of the report.
+// The tables of the report and of the exports.
 
 import unicode
 import ./assess { Assessment }
@@ -80,8 +80,29 @@ pub fn totals(assessment: Assessment) -> Table {
   }
 }
 
-pub fn difference_columns() -> List<Column> {
-  [
+// Whose rows a table has. One for all the parts begins each row with its part's name.
+pub type Scope = one(read Assessment) | all([Assessment])
+
+fn Scope.table(
+  self,
+  take columns: List<Column>,
+  rows_of: fn(Assessment) -> List<List<Text>>,
+) -> Table {
+  match self {
+    :one(assessment) => Table { columns, rows: rows_of(assessment) }
+    :all(assessments) => {
+      var rows = List<List<Text>>()
+      for assessment in assessments {
+        for row in rows_of(assessment) { rows.push([assessment.part.name] + row) }
+      }
+
+      Table { columns: [words("Part")] + columns, rows }
+    }
+  }
+}
+
+pub fn differences(scope: Scope) -> Table {
+  columns: List<Column> = [
     words("Shipment"),
     words("Date"),
     numbers("Shipped"),
@@ -90,63 +111,66 @@ pub fn difference_columns() -> List<Column> {
     words("Reason"),
     words("Due"),
   ]
+
+  scope.table(columns, assessment => assessment.books.differences.map(each => {
+    status = each.status(assessment.today)
+    [
+      each.number else "",
+      show_day(each.day),
+      "{each.shipped}",
+      "{each.received()}",
+      "{each.gap()}",
+      status.label,
+      if status is :in_transit | :overdue { day_cell(each.due()) } else { "" },
+    ]
+  }))
 }
 
-pub fn differences(assessment: Assessment) -> Table {
-  Table {
-    columns: difference_columns(),
-    rows: assessment.books.differences.map(each => {
-      status = each.status(assessment.today)
-      [
-        each.number else "",
-        show_day(each.day),
-        "{each.shipped}",
-        "{each.received()}",
-        "{each.gap()}",
-        status.label,
-        if status is :in_transit | :overdue { day_cell(each.due()) } else { "" },
-      ]
-    }),
-  }
-}
+pub fn changes(scope: Scope) -> Table {
+  columns: List<Column> = [
+    words("Issued"),
+    words("Date"),
+    numbers("Change"),
+    numbers("Total was"),
+    numbers("Total is"),
+  ]
 
-pub fn change_columns() -> List<Column> {
-  [words("Issued"), words("Date"), numbers("Change"), numbers("Total was"), numbers("Total is")]
-}
-
-pub fn changes(assessment: Assessment) -> Table {
-  base = assessment.books.agreed_total()
-  Table {
-    columns: change_columns(),
-    rows: assessment.demand.changes.map(change => [
+  scope.table(columns, assessment => {
+    base = assessment.books.agreed_total()
+    assessment.demand.changes.map(change => [
       show_day(change.issued),
       show_day(change.day),
       if change.quantity > 0 { "+{change.quantity}" } else { "{change.quantity}" },
       "{change.total_before - base}",
       "{change.total_after - base}",
-    ]),
-  }
+    ])
+  })
 }
 
-pub fn schedule_columns() -> List<Column> {
-  [words("Date"), numbers("Required"), numbers("Promised"), numbers("Expected"), numbers("Balance")]
+pub fn schedules(scope: Scope) -> Table {
+  columns: List<Column> = [
+    words("Date"),
+    numbers("Required"),
+    numbers("Promised"),
+    numbers("Expected"),
+    numbers("Balance"),
+  ]
+
+  scope.table(columns, assessment => rebase(assessment).map(line => [
+    show_day(line.day),
+    number_cell(line.required),
+    number_cell(line.promised),
+    "{line.expected}",
+    number_cell(line.required.map(required => line.expected - required)),
+  ]))
 }
 
-pub fn schedules(assessment: Assessment) -> Table {
-  Table {
-    columns: schedule_columns(),
-    rows: rebase(assessment).map(line => [
-      show_day(line.day),
-      number_cell(line.required),
-      number_cell(line.promised),
-      "{line.expected}",
-      number_cell(line.required.map(required => line.expected - required)),
-    ]),
-  }
+pub fn warning_list(scope: Scope) -> Table {
+  scope.table([words("Warning")], assessment => warnings(assessment).map(text => [text]))
 }
 
-pub fn plan_columns() -> List<Column> {
-  [
+pub fn plan(scope: Scope) -> Table {
+  columns: List<Column> = [
     words("Ship on"),
     words("Freight"),
     numbers("Quantity"),
@@ -155,19 +179,14 @@ pub fn plan_columns() -> List<Column> {
     words("Really needed"),
     numbers("Not promised"),
   ]
-}
 
-pub fn plan(assessment: Assessment) -> Table {
-  Table {
-    columns: plan_columns(),
-    rows: shipping.plan(assessment).map(row => [
-      show_day(row.ship_on),
-      row.freight.name,
-      "{row.quantity}",
-      "{row.supplier_total}",
-      show_day(row.needed),
-      day_cell(row.really_needed),
-      "{row.not_promised}",
-    ]),
-  }
+  scope.table(columns, assessment => shipping.plan(assessment).map(row => [
+    show_day(row.ship_on),
+    row.freight.name,
+    "{row.quantity}",
+    "{row.supplier_total}",
+    show_day(row.needed),
+    day_cell(row.really_needed),
+    "{row.not_promised}",
+  ]))
 }
