@@ -309,6 +309,8 @@ fn pair_up(shipments: [Shipment], receipts: [Booking]) -> List<Delivery> {
   }
 
   var deliveries = List<Delivery>(), indexes = Map<Text, Size>()
+  deliveries.reserve(shipments.size)
+  indexes.reserve(shipments.size)
   for at, shipment in shipments {
     invariant every key, i in indexes { i < at and shipments[i].booking.number == key }
     invariant every i in 0..at {
@@ -334,6 +336,9 @@ fn pair_up(shipments: [Shipment], receipts: [Booking]) -> List<Delivery> {
 
     if number is some(known) and indexes.get(known) is some(index) {
       edit shipment = deliveries[index]
+
+      // Most shipments get just one receipt, and a list would start with room for several.
+      if shipment.receipts.is_empty() { shipment.receipts.reserve_exact(1) }
       shipment.receipts.push(Receipt { day, total: shipment.received() + quantity, position: at })
       latest = max(latest, shipment.place)
     } else {
