@@ -78,7 +78,6 @@ supplier's order. Whatever came before an agreement is settled. But any of these
 - The no-change period runs through `no_change_days` calendar days after a release's issue. A change is
   shown while its release is the latest, or its period lasts. A change to the backlog is dated on the
   day of issue.
-- A part with no demand has the status `no demand`, which doesn't change the exit code.
 - A week runs from Monday to Sunday, whichever days are worked. A Sunday names the week that it ends.
 - A promise is for arrival, so no transit time is added to it. Only the supplier's latest release
   counts. A promise that was missed comes with the next one, or never if there's none.

@@ -1,46 +1,135 @@
 # Running Totals Out of Step
 
-`reconcile` compares a manufacturer's and a supplier's cumulative delivery schedules. For each part,
-it undoes both sides' year-end resets, finds the last shipment on which they agreed, explains the gap
-since then, and rebases both schedules on that shipment. It shows the first date that the part runs
-short, any demand that was changed inside the no-change period, and what the supplier has to ship, and when.
+A manufacturer and its supplier both record deliveries as running totals, and in time their totals drift apart.
+This command, `reconcile`, is for the planner who has to sort that out. It reads both sides' records from CSV files,
+and explains the gap between their totals. For each part, it then shows the first date that the part runs short, any
+demand that was changed at too short notice, and what the supplier has to ship, and when.
+
+## The terms that it uses
+
+- A **running total** is all the pieces of a part since an agreed date. Each side **resets** its totals at its own
+  year end. The command undoes the resets, so that the totals can be compared.
+- A side's **book** lists what it has shipped or received. A **blank row** there has no shipment number, and is a
+  correction, a return or a balance brought forward.
+- A shipment, or truck, is **in transit** if it has no receipt and isn't past its due date.
+- An **agreement** is a shipment that both sides counted alike, and at which their totals matched. All that came
+  before the last agreement is taken as settled, and the report explains each difference after it.
+- A **release** is one issue of a side's schedule, and replaces the one before. The manufacturer's says what total it
+  requires by each day. The supplier's says what total it promises by each week, and a promise is taken to arrive
+  on that week's last working day.
+- The **no-change period** is the days after a release is issued, in which its demand should be the same as in the
+  release before.
+- Where the books disagree, there are two counts of what has arrived. The **lower count** has only what both books
+  confirm since the last agreement, so it can be below both totals. The **higher count** believes whichever side
+  says that more has arrived. Neither includes goods in transit.
+
+## A small example
+
+Build the command with `stet build`, which writes tmp/main. These lines then write the files for one part, and
+report on it as of Friday 2027-01-08:
+
+```sh
+mkdir -p tmp/books
+cat > tmp/books/parts.csv <<END
+part,since,transit_days,no_change_days
+BOLT,2026-09-01,3,10
+END
+cat > tmp/books/shipments.csv <<END
+part,shipment,date,total
+BOLT,A,2026-12-01,100
+BOLT,B,2026-12-14,200
+BOLT,C,2027-01-07,300
+END
+cat > tmp/books/receipts.csv <<END
+part,shipment,date,total
+BOLT,A,2026-12-04,100
+BOLT,B,2026-12-17,180
+END
+cat > tmp/books/demand.csv <<END
+part,issued,date,total
+BOLT,2027-01-08,2027-01-14,300
+BOLT,2027-01-08,2027-01-19,450
+END
+cat > tmp/books/promises.csv <<END
+part,issued,week,total
+BOLT,2027-01-04,2027-W02,400
+BOLT,2027-01-04,2027-W03,500
+END
+tmp/main tmp/books --as-of 2027-01-08
+```
+
+They print this report:
+
+```text
+As of 2027-01-08
+
+Part  Status  First short  By  Really short  In transit  Disputed  Changes  Warnings  Last agreed
+BOLT  short   2027-01-14   20  2027-01-19           100        20        0         0  A
+
+== BOLT ==
+Runs short on 2027-01-14, by 20. If the higher count is right, it still does on 2027-01-19, by 50.
+Last agreed at shipment A of 2026-12-01, on a total of 100.
+
+Totals                 Own count  Resets  Since 2026-09-01  Since last agreed
+Supplier shipped             300       0               300                200
+Manufacturer received        180       0               180                 80
+
+Differences since the last agreement:
+Shipment  Date        Shipped  Received  Gap  Reason         Due
+B         2026-12-14      100        80   20  counted short
+C         2027-01-07      100         0  100  in transit     2027-01-11
+
+Schedules, counted from the last agreement:
+Date        Required  Promised  Expected  Balance
+2027-01-08                            80
+2027-01-11                           180
+2027-01-14       200                 180      -20
+2027-01-15       200       300       280       80
+2027-01-19       350       300       280      -70
+2027-01-22       350       400       380       30
+
+Shipping plan:
+Ship on     Freight  Quantity  Supplier total  Needed      Really needed  Not promised
+2027-01-11  normal         20             320  2027-01-14  2027-01-19               20
+2027-01-15  normal        150             470  2027-01-19  2027-01-19               70
+```
+
+The sides last agreed at shipment A. The supplier says that B had 100 pieces, but the manufacturer counted 80, so
+the lower count is 180 and the higher count is 200. C brings 100 more on January 11. By the lower count, that's 20
+too few for the 300 that are required by January 14. Even by the higher count, the 400 that are promised by
+January 15 are 50 too few on January 19. The table of schedules leaves out the 100 that were agreed on, and its
+Expected column goes by the lower count.
+
+The folder [example/](example) has three parts, with resets, holidays and a changed release. Run
+`tmp/main example --as-of 2027-01-08` to get [its report](test/example.out).
 
 ## Running it
 
-Build it with `stet build`, which writes tmp/main. Then:
+    tmp/main FOLDER [--as-of DATE] [--part NAME] [--csv TABLE]
 
-    tmp/main example --as-of 2027-01-08
-    tmp/main example --as-of 2027-01-08 --part BRACKET --csv schedules
+`--as-of` is the day of the report, which this page calls today, and it defaults to the local date. `--part` limits
+the report to a part, and can be repeated. `--csv` prints one table for a spreadsheet, which can be `summary`,
+`differences`, `changes`, `schedules`, `warnings` or `plan`.
 
-The report begins with a summary, and goes on to explain each part ([all of it](test/example.out)):
+The exit code is 1 if a part runs short by either count, or its demand changed inside the no-change period. It's 2
+for bad input, 3 if output was lost, and otherwise 0.
 
-    Part     Status    First short  By  Really short  In transit  Disputed  Changes  Warnings  Last agreed
-    BRACKET  short     2027-01-14   20  2027-01-19           400        20        1         0  B-102
-    HINGE    disputed  2027-01-18   30                         0        50        0         1  H-301
-    CLIP     covered                                        1000         0        0         0  C-201
+The report begins with a summary, which has these columns:
 
-- **First short** goes by the lower count of what has arrived, wherever the two books disagree.
-  Since the last agreement, it has only what both confirm, so it can be below both totals.
-- **Really short** is the first date that's short even if the higher count is right. A part with no
-  such date is only `disputed`, so a recount may be all that it needs.
+- **First short** is the first date that's short by the lower count, and **By** is how many pieces are lacking then.
+- **Really short** is the first date that's short even by the higher count.
+- **Status** is `short` if the part has a Really short date. With only a First short date it's `disputed`, so a
+  recount may be all that it needs. Otherwise it's `covered`, or `no demand` if the manufacturer has no release.
 - **Disputed** is the gap that goods in transit don't explain. It's positive if the supplier counts more.
-- **Warnings** say what to check, such as an overdue truck that may need chasing, or a receipt from
+- **Changes** counts the changes to demand inside the no-change period.
+- **Warnings** counts the things to check, such as an overdue truck that may need chasing, or a receipt from
   before its truck left. They change neither the status nor the exit code.
-
-`--as-of` defaults to today, and `--part` can be repeated. `--csv` prints one table for a spreadsheet:
-`summary`, `differences`, `changes`, `schedules`, `warnings` or `plan`. The exit code is 1 if a part runs
-short or its demand changed inside the period, 2 for bad input, 3 if output was lost, and otherwise 0.
 
 ## The shipping plan
 
-A part that needs more ends with a plan to send to the supplier. This is BRACKET's:
+If a part needs more, its section of the report ends with a plan to send to the supplier.
 
-    Ship on     Freight  Quantity  Supplier total  Needed      Really needed  Not promised
-    2027-01-11  normal         20            1420  2027-01-14  2027-01-19               20
-    2027-01-15  normal        600            2020  2027-01-19  2027-01-19              120
-    2027-01-18  normal        300            2320  2027-01-22  2027-01-22                0
-
-It asks for the fewest whole packs that leave no day short, from today to the end of the demand. It counts
+The plan asks for the fewest whole packs that leave no day short, from today to the end of the demand. It counts
 on the lower count, and on each shipment in transit from its due date, so it also bridges a gap before a
 truck is due. It doesn't count on promises, since these shipments are how they get kept. So even a `covered`
 part can have an express row. The plan changes neither the status nor the exit code.
@@ -86,7 +175,8 @@ The folder holds UTF-8 CSV files, as in [example/](example). Dates are like 2027
   every day.
 - `max_packs` is the most packs of that part that one pickup takes, a whole number from 1. Blank means no
   limit. Parts don't share a truck.
-- A row with a blank `shipment` is a correction, a return or a balance brought forward.
+- A blank row leaves `shipment` empty. **Date a balance brought forward before any truck in transit left,** or it
+  may be taken for that truck, and part of it left out of the lower count.
 - A numbered shipment with no receipt is **canceled** if the supplier's next row for that part is blank, has the
   same date, and takes off exactly its quantity. It isn't if any blank row of the manufacturer's for that part takes
   off that quantity too. Both rows are left out of the differences, the counts and today's pickup, with a warning
