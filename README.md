@@ -196,20 +196,54 @@ The folder holds UTF-8 CSV files, as in [example/](example). Dates are like 2027
 
 ## Limits
 
-Matching totals don't count as an agreement while a double booking may stand in for a truck with no
-receipt, or a surplus may be a truck that's still in transit. But there are limits:
+The command knows only what the files say, and it has to guess what a blank row is for. Matching totals don't count
+as an agreement while a double booking may stand in for a truck with no receipt, or a surplus may be a truck that's
+still in transit. But other mistakes get through.
 
-- Other mistakes that cancel out are still settled by an agreement, and a blank row's purpose is a guess.
-  Either can hide a shortage. A stray receipt can pass for a lost truck, for instance, and a return for
-  the correction of a double booking.
-- A truck that was booked under another truck's number stays in dispute, until you correct the number on
-  its receipt. But if that other truck was lost, and was the same size, the receipt passes for it.
-- A later or partial cancellation isn't recognized, so that truck is still in transit until it's due. And a return
-  that only the supplier booked can pass for a cancellation, which counts the returned goods as still here, and
-  the truck as not coming. So can the write-off of another truck of that size.
-- A part can be `covered` by a promise that can no longer arrive in time, with only a warning. The reason may
-  be the transit time, closed days, pickup days or `max_packs`.
-- Changes from a part's first release are exact only if it has a row on its day of issue.
+### What can hide a shortage or a change
+
+- **Mistakes that cancel out are settled by an agreement.** A stray receipt can pass for a lost truck, and a return
+  for the correction of a double booking. Put a mistake right in its own row, and look into each difference before
+  the next truck settles it.
+- **A truck in transit counts twice if it's booked under the number of a truck that hasn't come,** whether that one
+  is lost, larger or still on the road. Check each receipt's number against its delivery note.
+- **A receipt of 0 for a lost truck lets a double booking stand in for it.** Give a lost truck no receipt.
+- **A return that only the supplier booked can pass for a cancellation.** The returned goods then count as still
+  here, and the truck as not coming. The write-off of another truck of that size can pass for one too. Check each
+  warning of a cancellation, and book a return on both sides.
+- **A `due` date counts even on a closed day.** Give a working day, or leave it blank.
+- **A promise keeps its date even if it can no longer arrive in time,** so a part can be `covered` with only a
+  warning. The reason may be the transit time, closed days, pickup days or `max_packs`. Read the warnings, and look
+  for an express row in the plan.
+- **A promise that was kept brings returned goods again,** until its date has passed. Ask for a new release after a
+  return.
+- **Nothing warns of a schedule that's old, or has lost its end.** A part keeps its old promises if the supplier's
+  new release leaves it out, and it's `covered` once its demand has ended. A row whose `issued` is mistyped as a
+  later day replaces its whole release. Check each part's latest `issued`, and the date that its schedule ends.
+- **A wrong resets.csv may get no warning.** A reset that's listed but wasn't made inflates the next shipment, and one
+  that's left out makes demand look met. Compare the report's Resets and Since columns with each side's records. If
+  a part missed a reset for every part, give it its own row with an `amount` of 0.
+- **A file that's cut off inside its last number is read as it stands,** so 220 can become 22. Check the last line of
+  a file that you were sent.
+- **A change can be missed on the days before a part's first row of demand,** since what had been received is taken
+  as what was due there. That affects later releases too, until one has a row for those days. Give the first release
+  a row on its day of issue.
+
+### False alarms
+
+- **A receipt with a mistyped number can make a part really short** until its truck is due. One that's under another
+  truck's number stays in dispute. Correct the number on the receipt.
+- **Reversing a receipt, and booking it again on a later day, takes the whole truck off the lower count.** The part
+  can then be `disputed`, with a plan that orders the truck again. Correct the first receipt, or give the reversal
+  and the new receipt the same date.
+- **A double booking that was taken off comes back into doubt** if its shipment gets another receipt, even one that
+  adds nothing, on or after the day that a truck in transit left. The part can be `disputed`, with a warning, until
+  that truck has come. Remove the needless receipt, or the double booking and its correction.
+- **A later or partial cancellation isn't recognized.** The truck is still in transit until it's due, and the blank row
+  is read as a return. A shortage then shows too soon, and a real one may show as only `disputed`. Correct the
+  shipment's own row, or remove both rows.
+- **The express row mixes urgent packs with those that only lack room on a pickup,** and its Needed date is that of
+  the first. To see which are urgent, run it again with `max_packs` blank.
 
 ## What's proved and what's tested
 
