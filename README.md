@@ -247,12 +247,14 @@ still in transit. But other mistakes get through.
 
 ## What's proved and what's tested
 
-The proofs start from a part's history, once it's been put together from the files. Putting it together is
-only tested, apart from the single steps below. That includes working out a shipment's due date, picking the
-supplier's latest release, leaving out cancellations and rows from after the day of the report, and telling
-whether a date is a working day or a pickup day.
+In short, the arithmetic of the shortages, the differences, the changes and the shipping plan is proved. That means
+that the compiler has checked it for every possible history of a part. Turning the files into that history is only
+tested, apart from a few single steps, and so is printing the answers. The two counts are proved to stay within
+bounds, but their exact values are only tested.
 
-Proved of the shortages, differences and changes, for any history:
+### Proved for any history
+
+**Shortages**
 
 - First short is the first day on which more is required than will have come, by the lower count, and By is
   how much more. Really short is the first such day by the higher count, and is never sooner. With no date,
@@ -263,35 +265,43 @@ Proved of the shortages, differences and changes, for any history:
   what's in transit come to more than that total, it brings only what it adds to them.
 - A part is really short by any day that requires more than each of these: what's promised by then, what was
   shipped, and what was received plus what's in transit.
+
+**The two counts**
+
 - The lower count is never above what was received, or what was shipped less what's in transit.
 - The higher count is never above the larger of those two, and never below either side's total less what's
-  in transit. If the only differences are goods in transit, both counts are what was received.
+  in transit.
+- If the only differences are goods in transit, both counts are what was received.
 - Goods that are missing from a shipment since the last agreement stay out of the lower count, and an
-  unconfirmed receipt can't make up for them. There are two exceptions, and each is a guess that may be wrong.
-  What the supplier's blank rows take off beyond the manufacturer's can be read as a write-off. A blank receipt
-  can be read as the recount of a partly received shipment that had left by then.
+  unconfirmed receipt can't make up for them. There are two exceptions, and each is a guess that may be wrong:
+  - What the supplier's blank rows take off beyond the manufacturer's can be read as a write-off.
+  - A blank receipt can be read as the recount of a partly received shipment that had left by then.
+
+**Differences and changes**
+
 - The differences add up to the whole gap, and include every shipment since the last agreement that
   the sides count differently.
 - Each change is inside its release's no-change period, and isn't zero.
 - Up to each day of that period, a release's changes add up to how far it moved the running total. This is for
-  the latest release, and any whose period still lasts. It's only tested for days on which that release, or the
-  one before it, has no row or backlog yet, since what was due there has to be assumed.
+  the latest release, and any whose period still lasts. It leaves out the days on which that release, or the
+  one before it, has no row or backlog yet.
 
-Proved of the shipping plan, for any history, pack, `max_packs`, transit time, pickup days and calendar:
+**The shipping plan,** with any pack, `max_packs`, transit time, pickup days and calendar
 
-- If every row arrives by its Needed date, no day is short by the lower count, with each shipment in transit
-  counted once, from its due date. A part with no demand has no rows.
-- Each `normal` row leaves on a working pickup day, from today on, and is due by its Needed date. They're in
-  order, one a day. Only the first row can be `express`, and it's dated today.
-- Each row is whole packs. No pack can be left out, and none can leave later: each later pickup is too late for
-  it, or is full of packs that have left or can't leave later either. For an express row, today's pickup counts
-  as later.
-- No `normal` row has more than `max_packs`, and today's has no more than today's shipments leave room for.
-- If the plan without the limit already fits its trucks, the limit changes no row's dates, Freight or Quantity.
-- Needed and Really needed are as described above. So is the arithmetic of Not promised, but it's only tested
-  that it's given the right promises.
+- It's enough. If every row arrives by its Needed date, no day is short by the lower count, with each shipment in
+  transit counted once, from its due date. A part with no demand has no rows.
+- It's in time. Each `normal` row leaves on a working pickup day, from today on, and is due by its Needed date.
+  They're in order, one a day. Only the first row can be `express`, and it's dated today.
+- It has nothing to spare. Each row is whole packs, and no pack can be left out or leave later. Each later pickup is
+  too late for it, or is full of packs that have left or can't leave later either. For an express row, today's
+  pickup counts as later.
+- It fits the trucks. No `normal` row has more than `max_packs`, and today's has no more than today's shipments leave
+  room for. If the plan without the limit already fits, the limit changes no row's dates, Freight or Quantity.
+- Needed, Really needed and the arithmetic of Not promised are as described above.
 
-Proved of single steps. What's passed to them, and what's done with their answers, is only tested.
+### Proved of single steps
+
+What's passed to these steps, and what's done with their answers, is only tested.
 
 - A reset takes off its stated amounts. With none, the count restarts from 0 with no piece gained or lost, and
   the backlog carries over. No other day takes anything off. This needs at most one reset a day for a side,
@@ -305,24 +315,33 @@ Proved of single steps. What's passed to them, and what's done with their answer
 - No agreement settles a surplus that could be a truck in transit, which is one whose last receipt is from the
   day that the truck left, or later. The lower count leaves out at least the largest such surplus, up to what's
   in transit.
-- Rebasing changes no day's balance.
+- Counting the schedules from the last agreement changes no day's balance.
 
-Also only tested:
+### Only tested
 
-- The rest of choosing the last agreed shipment, including how many receipts a shipment has, and the last one's date.
-- The exact lower and higher counts, within the limits above. That's where returns, the supplier's upward
-  corrections and receipts that may be goods in transit are decided.
-- The reason for each difference, and the dates and amounts that blank rows and unknown receipts are listed with.
-- The plan's Supplier total, and that resets change nothing else in the plan.
-- That there's a warning just when the pickups can't keep the promises.
-- That a release's totals don't depend on later deliveries, and which shipments are canceled.
-- The status, the exit code, the other warnings, the rest of the rebased table, and printing the report.
+- **Putting a history together** includes working out due dates, picking the supplier's latest release, finding the
+  cancellations, leaving out rows from after today, and telling whether a date is a working day or a pickup day. It's
+  also only tested that a release's totals don't depend on later deliveries.
+- **The rest of choosing the last agreement** includes how many receipts a shipment has, and their dates.
+- **The exact lower and higher counts** are where returns, the supplier's upward corrections and receipts that may be
+  goods in transit are decided.
+- **Of the differences,** tests check each one's reason, and the dates and amounts of blank rows and unknown receipts.
+- **Of the changes,** they check the days that the proof leaves out, since what was due there has to be assumed.
+- **Of the plan,** they check Supplier total, that resets change nothing else, and that Not promised is given the right
+  promises.
+- **Of the output,** they check the status, the exit code, the rest of the table of schedules, the printing and the
+  warnings. That includes that there's a warning just when the pickups can't keep the promises.
 
-Generated histories are compared with a day-by-day model. They have miscounts, losses, corrections, returns,
-cancellations, double bookings, split receipts, wrong numbers, many releases, `counted_on`, resets, packs,
-pickup days and full trucks. The lower count is also compared with what really arrived in them. 2,000 parts
-with 250 shipments each take about 2 seconds and 350 MB, and a plan of 300,000 rows about a second.
+The tests compare generated histories with a day-by-day model, which is in [src/model/](src/model). The histories
+have miscounts, losses, corrections, returns, cancellations, double bookings, split receipts, wrong numbers, many
+releases, `counted_on`, resets, packs, pickup days and full trucks. The lower count is also compared with what really
+arrived in them. In test/size.sh, 2,000 parts with 250 shipments each take about 2 seconds and 350 MB, and a plan of
+300,000 rows takes about a second.
 
-Checked as it runs: no schedule falls, the books and releases are in order, no release that's used is
-from after the day of the report, the packs that stay on an overfull pickup are needed, and no
-number overflows.
+### Checked on every run
+
+The command checks as it runs that no schedule falls, that the books and releases are in order, and that no release
+that's used is from after today. It also checks that the packs that stay on an overfull pickup are needed, and that
+no number overflows.
+
+To check all of this yourself, run `stet prove --thorough`, and then `stet test --thorough --scripts`.
