@@ -101,7 +101,7 @@ fn missing_entry(line: Delivery) -> Entry {
 // Each receipt adds to a surplus from its own day, so a blank row between two can undo the first. A
 // double booking is never confirmable, and nor is a receipt that may be goods in transit.
 fn surplus_entries(line: Delivery, transit: Transit) -> List<Entry> {
-  claim every entry in result { entry.kind is :surplus }
+  claim every entry in result { entry.kind is :surplus and entry.pieces > 0 }
 
   var entries = List<Entry>(), counted = line.shipped
   for Receipt { day, total, .. } in line.receipts {

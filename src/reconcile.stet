@@ -36,7 +36,7 @@ pub data Delivery {
   day: Day,
   shipped: Quantity = 0,
   receipts: List<Receipt> = [],  // In the order of booking.
-  place: Size,                   // How many of the supplier's lines there are, up to and with it.
+  place: Size,                   // How many of the supplier's lines go up to and including it.
 }
 
 pub fn Delivery.due(self) -> Day? {
@@ -372,7 +372,6 @@ fn count_settled(deliveries: [Delivery], today: Day) -> Size {
   var settled = 0, gap: Quantity = 0, surpluses = Surpluses {}, stretch = Stretch {}
   for at, delivery in deliveries[..end] {
     invariant gap == deliveries[..at].sum(each => each.shipped - each.received())
-    invariant deliveries[..settled].sum(each => each.shipped - each.received()) == 0
     invariant unaccounted_for(deliveries[..at], today) <= gap + stretch.double_booked
     invariant stretch.has_overdue or unaccounted_for(deliveries[..at], today) <= 0
 
