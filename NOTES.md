@@ -2,9 +2,9 @@
 
 ## Rules that must always hold
 
-1. A shipment in transit is counted exactly once: not again as a promise, and not again as a receipt,
-   even if it was booked wrongly before the totals last matched. [README.md's limits](README.md#limits) name
-   the wrong bookings that the files don't reveal.
+1. A shipment in transit is counted exactly once, in the forecast and in the plan: not again as a promise, and not
+   again as a receipt, even if it was booked wrongly before the totals last matched.
+   [README.md's limits](README.md#limits) name the wrong bookings that the files don't reveal.
 2. Resetting a running total never creates or removes demand, and changes nothing in the shipping plan but
    Supplier total. A release's totals never depend on what's delivered after it was issued.
 3. A weekly promise is never counted before its week's last working day. If the forecast counts on promises
@@ -29,15 +29,15 @@
   number are added up. What's missing from a partly received shipment is a counting disagreement, and isn't in
   transit.
 - A shipment with no `due` date is due `transit_days` calendar days after it left, or on the next working day.
-  With no receipt, it's in transit through its due date. After that it's overdue, which is a counting
-  disagreement, until someone gives it a new due date.
+  After that, one with no receipt is overdue, which is a counting disagreement, until someone gives it a new
+  due date.
 - Only rows up to the day of the report decide whether a shipment is canceled. Its number still can't be used
   again.
 
 ### Agreements
 
-The sides agree at a shipment if they counted it alike, and their totals match with the receipts put in the
-supplier's order. Whatever came before an agreement is settled. But any of these four objections rules it out:
+The totals are compared with the receipts put in the supplier's order. Even where they match, any of these four
+objections rules out an agreement at a shipment:
 
 - A shipment before it is in transit.
 - A line before it has more received than shipped, and a receipt dated on or after the day that a shipment now in
@@ -84,7 +84,7 @@ supplier's order. Whatever came before an agreement is settled. But any of these
 
 ### The shipping plan
 
-- All of a part's plan is `express` if its pickup days are never worked.
+- Pickup days that are never worked aren't a bad row. All of that part's plan is then `express`.
 - The plan's own `express` row takes no room on today's pickup. A blank row neither takes room nor frees any.
 - Supplier total starts from the supplier's own total, with any disputed or overdue pieces. Only a reset's
   `amount` counts there, so one with just a `schedule_amount` restarts it from 0. An amount that's more than the

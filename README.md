@@ -247,8 +247,8 @@ still in transit. But other mistakes get through.
 
 ## What's proved and what's tested
 
-In short, the arithmetic of the shortages, the differences, the changes and the shipping plan is proved. That means
-that the compiler has checked it for every possible history of a part. Turning the files into that history is only
+In short, the main rules of the shortages, the differences, the changes and the shipping plan are proved. That means
+that the compiler has checked them for every possible history of a part. Turning the files into that history is only
 tested, apart from a few single steps, and so is printing the answers. The two counts are proved to stay within
 bounds, but their exact values are only tested.
 
